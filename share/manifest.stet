@@ -1,16 +1,18 @@
 // What a sender says about a file. Every packet repeats it, so no one packet is essential.
 import codec
+import cursor
 import sha256
+import ./grid { Cell, Line, Part, max_side }
 
 pub const max_file_size = 4 << 30
 pub const max_piece_size = 8192
-pub const max_side = 32
 pub const max_grids = 16_384
 pub const max_name_size = 200
 
 pub type FileSize = Int where 0 <= it <= max_file_size
 pub type PieceSize = Int where 1 <= it <= max_piece_size
 pub type Side = Int where 1 <= it <= max_side
+pub type GridNumber = Int where 0 <= it < max_grids
 
 // A name comes from outside, and ends up in a path, a log and an operator's terminal.
 pub type FileName = Text where is_file_name(it)
@@ -28,6 +30,10 @@ pub data Manifest {
   rows: Side,
   columns: Side,
   name: FileName,
+} where fits_in_max_grids(size, piece_size, rows, columns)
+
+pub fn fits_in_max_grids(size: FileSize, piece_size: PieceSize, rows: Side, columns: Side) -> Bool {
+  size <= max_grids * rows * columns * piece_size
 }
 
 pub fn Manifest.encode(self) -> List<u8> {
@@ -39,8 +45,74 @@ pub fn Manifest.encode(self) -> List<u8> {
   bytes
 }
 
+// Returns none if a field is outside its limits.
+pub fn Manifest.read(edit input: cursor.Cursor) -> Manifest? {
+  var checksum = [u8(0); 32]
+  checksum.copy_from(input.bytes(32))
+  size = try FileSize.of(input.be64())
+  piece_size = try PieceSize.of(input.be16())
+  rows = try Side.of(input.u8())
+  columns = try Side.of(input.u8())
+  name_size = input.u8()
+  name = try input.bytes(name_size).utf8()
+  if not is_file_name(name) or not fits_in_max_grids(size, piece_size, rows, columns) {
+    return none
+  }
+
+  Manifest { checksum, size, piece_size, rows, columns, name }
+}
+
 // The short name that an operator knows a transfer by.
 pub fn Manifest.id(self) -> Text { codec.hex(sha256.sha256(@encode())[..8]) }
 
+// ## Layout
+// Pieces are numbered from 0, and fill one grid after another, row by row. Only the last grid can
+// have empty cells, and a line with no piece on it has no parity.
+
 // An empty file has one empty piece, so that there's a packet to announce it.
 pub fn Manifest.piece_count(self) -> Int { max(@size.ceil_div(@piece_size), 1) }
+
+pub fn Manifest.grid_count(self) -> Int { @piece_count().ceil_div(@rows * @columns) }
+
+pub fn Manifest.piece_number(self, grid: GridNumber, cell: Cell) -> Int {
+  (grid * @rows + cell.row) * @columns + cell.column
+}
+
+pub fn Manifest.has(self, grid: GridNumber, part: Part) -> Bool {
+  first_cell = match part {
+    :piece(cell) => cell
+    :parity(:row(row)) => Cell { row, column: 0 }
+    :parity(:column(column)) => Cell { row: 0, column }
+  }
+
+  first_cell.row < @rows
+    and first_cell.column < @columns
+    and @piece_number(grid, first_cell) < @piece_count()
+}
+
+// Returns the cells that have a piece, in the file's order.
+pub fn Manifest.cells(self, grid: GridNumber) -> List<Cell> {
+  var cells = List<Cell>()
+  for row in 0..@rows {
+    for column in 0..@columns {
+      if @has(grid, :piece(Cell { row, column })) { cells.push(Cell { row, column }) }
+    }
+  }
+
+  cells
+}
+
+// Returns the lines that have parity.
+pub fn Manifest.lines(self, grid: GridNumber) -> List<Line> {
+  rows = List.filled_by(@rows, row => Line.row(row))
+  columns = List.filled_by(@columns, column => Line.column(column))
+  (rows + columns).filter(line => @has(grid, :parity(line)))
+}
+
+// Only the file's last piece can be short.
+pub fn Manifest.size_of(self, grid: GridNumber, part: Part) -> Int {
+  match part {
+    :piece(cell) => min(@piece_size, @size - @piece_number(grid, cell) * @piece_size)
+    :parity(_) => @piece_size
+  }
+}
