@@ -1,20 +1,27 @@
-// oneway --inside HOST:PORT [--data FOLDER]
+// oneway --outside HOST:PORT --inside HOST:PORT [--data FOLDER]
 //
 // Receives files across a one-way link. README.md has the protocols.
 
 import cli
+import io
 import net
 import system
 import tasks
 import server/config
 import server/listener
 import server/saved_state
+import ./intake
 import ./operator
+import ./spool
 import ./state { database }
 
+// Nothing is ever sent toward the outside sender: the program only listens and receives on UDP.
+claim never uses Udp except [Udp.listen, Udp.receive]
+
 data Options is cli.Cli {
-  inside: net.Address,  // where operators connect, by TCP
-  data: cli.File?,      // the folder for everything that's saved (data by default)
+  outside: net.Address,  // where the sender's packets arrive, by UDP
+  inside: net.Address,   // where operators connect, by TCP
+  data: cli.File?,       // the folder for everything that's saved (data by default)
 }
 
 // The exit code is 2 for a bad setting, 3 if the data is in use, 4 if it's damaged, and 1 for any
@@ -25,11 +32,13 @@ fn main() {
   tokens = config.tokens_from_env("TOKENS")
   data: Path = options.data?.path() else "data"
   with saved_state.Store = database.open_in("{data}/store") {
-    database.upkeep().run(() => serve(options.inside, tokens))
+    io.make_folders(spool.folder(data))
+    socket = net.listen_udp(options.outside.host, options.outside.port)
+    database.upkeep().run(() => serve(socket, options.inside, data, tokens))
   }
 }
 
-fn serve(inside: net.Address, tokens: config.Tokens) {
+fn serve(outside: net.Socket, inside: net.Address, data: Path, tokens: config.Tokens) {
   has_listened = listener.serve(
     inside.host,
     inside.port,
@@ -37,6 +46,14 @@ fn serve(inside: net.Address, tokens: config.Tokens) {
     port => Console.line("listening on {inside.line_with_port(port)}"),
     connection => operator.handle_connection(edit connection, tokens),
     operator.send_goodbye,
+    background: () => receive(outside, data),
   )
   if not has_listened { tasks.quit(1) }
+}
+
+fn receive(outside: net.Socket, data: Path) {
+  intake.run(outside, data)
+  if not tasks.is_canceled() {
+    tasks.quit(io.report(1, "oneway: the outside socket failed"))
+  }
 }

@@ -53,7 +53,7 @@ fn list(edit connection: listener.Connection) {
 
 fn describe(id: Str, transfer: Transfer) -> Text {
   manifest = transfer.manifest
-  "{id} {transfer.held}/{manifest.piece_count()} {manifest.name}\n"
+  "{id} {manifest.name} pieces={transfer.held}/{manifest.piece_count()} rebuilt={transfer.rebuilt}\n"
 }
 
 pub fn send_goodbye(socket: net.Conn, reason: listener.EndReason) {

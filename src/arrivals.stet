@@ -1,0 +1,44 @@
+// Which of one grid's packets are on disk, in the compact form that's saved.
+import server/store
+import /share/grid { Part, max_side }
+import /share/manifest { GridNumber, Manifest }
+import ./losses { Losses }
+
+pub type Arrivals {
+  pieces: [u32; max_side] = [0; max_side],  // a word for each row, with a bit for each column
+  row_parity: u32 = 0,
+  column_parity: u32 = 0,
+}
+
+pub Arrivals is store.Row
+
+pub fn Arrivals.new() -> Arrivals { Arrivals {} }
+
+pub fn Arrivals.has(self, part: Part) -> Bool {
+  (word, bit) = match part {
+    :piece(cell) => (@pieces[cell.row], cell.column)
+    :parity(:row(row)) => (@row_parity, row)
+    :parity(:column(column)) => (@column_parity, column)
+  }
+
+  (word & (u32(1) << bit)) != 0
+}
+
+pub fn Arrivals.add(edit self, part: Part) {
+  claim every other: Part { @has(other) == (other == part or (old self).has(other)) }
+
+  match part {
+    :piece(cell) => @pieces[cell.row] |= u32(1) << cell.column
+    :parity(:row(row)) => @row_parity |= u32(1) << row
+    :parity(:column(column)) => @column_parity |= u32(1) << column
+  }
+}
+
+pub fn Arrivals.piece_count(self) -> Int { @pieces.sum(word => Int(word.count_ones())) }
+
+pub fn Arrivals.losses(self, manifest: Manifest, grid: GridNumber) -> Losses {
+  Losses {
+    lost: Set.of(manifest.cells(grid).filter(cell => not @has(:piece(cell)))),
+    parity: manifest.lines(grid).filter(line => @has(:parity(line))),
+  }
+}

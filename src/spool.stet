@@ -1,0 +1,58 @@
+// The file that holds an unfinished transfer. Each piece is where it belongs in the finished file,
+// and all the parity comes after the last piece.
+import io
+import /share/grid { Part, add_to_parity }
+import /share/manifest { GridNumber, Manifest }
+import ./losses { Repair }
+
+pub type Spool { file: io.File, manifest: Manifest }
+
+pub fn folder(data: Path) -> Path { "{data}/spool" }
+
+pub fn path(data: Path, name: Str) -> Path { "{folder(data)}/{name}" }
+
+// A new spool is sparse, so it takes up room only as packets arrive.
+pub fn open(data: Path, name: Str, manifest: Manifest) -> Spool {
+  file = io.open_to_write(path(data, name))
+  size = parity_slot(manifest, manifest.grid_count()) * manifest.piece_size
+  if file.size() != size { file.resize(size) }
+  Spool { file, manifest }
+}
+
+// Returns where a grid's parity begins, counted in pieces.
+fn parity_slot(manifest: Manifest, grid: Int) -> Int {
+  manifest.piece_count() + grid * (manifest.rows + manifest.columns)
+}
+
+fn Spool.offset(self, grid: GridNumber, part: Part) -> Int {
+  slot = match part {
+    :piece(cell) => @manifest.piece_number(grid, cell)
+    :parity(:row(row)) => parity_slot(@manifest, grid) + row
+    :parity(:column(column)) => parity_slot(@manifest, grid) + @manifest.rows + column
+  }
+
+  slot * @manifest.piece_size
+}
+
+pub fn Spool.write(self, grid: GridNumber, part: Part, bytes: [u8]) {
+  @file.write_at(@offset(grid, part), bytes)
+}
+
+fn Spool.read(self, grid: GridNumber, part: Part) -> List<u8> {
+  @file.read_exact(@offset(grid, part), @manifest.size_of(grid, part))
+    else fail @file.error(:invalid)  // Another program has cut the file short.
+}
+
+pub fn Spool.rebuild(self, grid: GridNumber, repair: Repair) {
+  var bytes = @read(grid, :parity(repair.line))
+  for cell in @manifest.cells(grid) {
+    if cell.is_on(repair.line) and cell != repair.cell {
+      add_to_parity(edit bytes, @read(grid, :piece(cell)))
+    }
+  }
+
+  piece = Part.piece(repair.cell)
+  @write(grid, piece, bytes[..@manifest.size_of(grid, piece)])
+}
+
+pub fn Spool.sync(self) { @file.sync() }
