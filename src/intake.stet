@@ -50,6 +50,7 @@ fn save_packets(data: Path, manifest: Manifest, packets: [Packet]) {
 
   // An id is short, so a sender could find two manifests that share one.
   if transfer.manifest != manifest { return }
+  if transfer.phase != :receiving { return }
 
   spool = spool.open(data, transfer.spool_name, manifest)
   var progress = Progress {}
@@ -69,7 +70,7 @@ fn save_packets(data: Path, manifest: Manifest, packets: [Packet]) {
 
   // The bytes have to be durable before the state says that they're here.
   spool.sync()
-  database.change(rules.no_caller(), (state, _) => state.record(id, progress))
+  database.change(rules.no_caller(), (state, tx) => state.record(edit tx, id, progress))
 }
 
 fn begin(manifest: Manifest) -> Transfer {

@@ -1,5 +1,5 @@
 // What row and column repair can do for one grid. This module deals in positions, and not in bytes.
-import /share/grid { Cell, Line }
+import /share/grid { Cell, Line, max_side }
 
 pub data Losses {
   lost: Set<Cell>,     // the pieces that aren't here
@@ -36,4 +36,43 @@ pub fn Losses.repair(edit self) -> List<Repair> {
 
     if repairs.size == earlier_repairs { return repairs }
   }
+}
+
+// ## What to resend
+// Think of each line as a point, and of each lost piece as a link between its row and its column.
+// Repair gets stuck on a loop of links, and on a chain between two lines that have no parity. It
+// undoes anything else from the loose ends inward. If the lines with no parity are taken as one
+// point, such a chain is a loop too. So the list is the links that would close a loop.
+
+// Lines are in the same group if a chain of lost pieces joins them.
+type Group = Int where 0 <= it <= 2 * max_side
+
+const without_parity: Group = 0
+
+fn number_of(line: Line) -> Int {
+  match line {
+    :row(row) => row
+    :column(column) => max_side + column
+  }
+}
+
+// Returns as few of the lost pieces as will let repair rebuild all the others.
+pub fn Losses.resend_list(self) -> List<Cell> {
+  var groups: [Group; 2 * max_side] = [without_parity; 2 * max_side]
+  for line in @parity { groups[number_of(line)] = number_of(line) + 1 }
+
+  var listed = List<Cell>()
+  for cell in @lost {
+    row_group = groups[number_of(:row(cell.row))]
+    column_group = groups[number_of(:column(cell.column))]
+    if row_group == column_group {
+      listed.push(cell)
+    } else {
+      for edit group in groups {
+        if group == max(row_group, column_group) { group = min(row_group, column_group) }
+      }
+    }
+  }
+
+  listed
 }

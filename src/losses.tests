@@ -69,3 +69,72 @@ test "every small grid is repaired as far as the model goes, and only from what'
     expect repaired.lost == lost and lost == left_in_model(losses)
   })
 }
+
+fn finishes_with(losses: Losses, resent: [Cell]) -> Bool {
+  left_in_model(Losses { ..losses, lost: losses.lost.difference(Set.of(resent)) }).is_empty()
+}
+
+fn check_list(losses: Losses) {
+  listed = losses.resend_list()
+  expect finishes_with(losses, listed)
+  for left_out in listed {
+    expect not finishes_with(losses, listed.filter(cell => cell != left_out))
+  }
+}
+
+test "one piece unlocks a rectangle" {
+  expect drawn(["x.x.", "....", "x.x.", "..."]).resend_list().size == 1
+}
+
+test "a piece that only joins two rectangles isn't listed, though repair is stuck on it" {
+  losses = drawn(["xx...", "xxx..", "..xx.", "..xx.", "...."])
+  bridge = Cell { row: 1, column: 2 }
+  expect left_after_repair(losses).has(bridge)
+  expect losses.resend_list().size == 2 and not losses.resend_list().has(bridge)
+}
+
+test "in the largest grid, each line with parity spares one piece, except the last" {
+  full_row = "x".repeat(max_side)
+  for (parity, spared) in [("x", 0), (".", 2 * max_side - 1)] {
+    picture = List.filled(max_side, full_row + parity) + [parity.repeat(max_side)]
+    listed = drawn(picture.map(row => row[..])).resend_list()
+    expect listed.size == max_side * max_side - spared
+  }
+}
+
+test "every small grid's list finishes it, and has nothing to spare" {
+  for_each_small_grid(losses => check_list(losses))
+}
+
+type Few = Int where 0 <= it < 6
+
+test "no other choice of pieces is shorter than the list" (
+  lost: [(Few, Few); 11],
+  rows: [Bool; 6],
+  columns: [Bool; 6],
+) {
+  var losses = Losses { lost: Set(), parity: [] }
+  for (row, column) in lost { losses.lost.add(Cell { row, column }) }
+  for row in 0..6 {
+    if not rows[row] { losses.parity.push(:row(row)) }
+  }
+
+  for column in 0..6 {
+    if not columns[column] { losses.parity.push(:column(column)) }
+  }
+
+  check_list(losses)
+
+  cells = losses.lost.keys()
+  list_size = losses.resend_list().size
+  for choice in 0..1 << cells.size {
+    if u32(choice).count_ones() == list_size - 1 {
+      var resent = List<Cell>()
+      for at, cell in cells {
+        if ((choice >> at) & 1) == 1 { resent.push(cell) }
+      }
+
+      expect not finishes_with(losses, resent)
+    }
+  }
+}

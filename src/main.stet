@@ -12,6 +12,7 @@ import server/listener
 import server/saved_state
 import ./intake
 import ./operator
+import ./release
 import ./spool
 import ./state { database }
 
@@ -46,7 +47,9 @@ fn serve(outside: net.Socket, inside: net.Address, data: Path, tokens: config.To
     port => Console.line("listening on {inside.line_with_port(port)}"),
     connection => operator.handle_connection(edit connection, tokens),
     operator.send_goodbye,
-    background: () => receive(outside, data),
+    background: () => {
+      _ = tasks.all(() => receive(outside, data), () => release.run(data))
+    },
   )
   if not has_listened { tasks.quit(1) }
 }

@@ -1,10 +1,13 @@
 // These tests run the real main on a simulated network, disk and clock.
+import codec
 import sha256
 import server/scenarios {
-  checkpoint, close, power_loss, send_sigterm, set_disk_fault, start, udp_connect_to, write_bytes,
+  checkpoint, close, power_loss, read_file, wait, send_sigterm, set_disk_fault, start,
+  udp_connect_to, write_bytes,
 }
 import /share/cutting
 import /share/manifest { Manifest }
+import /share/packet
 
 with scenarios
 
@@ -55,14 +58,42 @@ fn Sample.send_all_but(self, lost: [Int]) {
   for at, datagram in @datagrams() {
     if not lost.has(at) { send_datagram(datagram) }
   }
+
+  wait(1s)  // A file is checked in the background.
 }
 
-// Returns the file's line in the operator's list, without its id and name.
+// Returns the file's line in the operator's list, without what its manifest says.
 fn Sample.status(self) -> Text {
   prefix = "{@id()} {@manifest.name} "
   listing = ask("list")
   line = listing.lines().first_where(line => line.starts_with(prefix)) else return "unknown"
-  line.trim_prefix(prefix)
+  line.trim_prefix(prefix).cut_text(" size=").0
+}
+
+// Returns the numbers that the operator is told to resend.
+fn Sample.missing(self) -> List<Int> {
+  (listed, count) = ask("missing {@id()}").cut_text("ok ")
+  var numbers = List<Int>()
+  for word in listed.words() {
+    (first, last) = word.cut('-')
+    for number in number_in(first)..=number_in(last else first) { numbers.push(number) }
+  }
+
+  expect count == "{numbers.size}"
+  numbers
+}
+
+fn number_in(word: Str) -> Int { word.to_int() else panic("not a number") }
+
+// Each earlier grid has six packets of parity.
+fn Sample.resend(self, pieces: [Int]) {
+  datagrams = @datagrams()
+  for piece in pieces { send_datagram(datagrams[piece + piece / 9 * 6]) }
+  wait(1s)
+}
+
+fn Sample.released(self) -> Text? {
+  read_file("data/released/{codec.hex(@manifest.checksum)}/{@manifest.name}")
 }
 
 // Signs in on a new connection, and returns the reply to one command.
@@ -104,7 +135,10 @@ test "losses are rebuilt as far as the parity allows" {
   file = one_grid()
   with_server(() => {
     file.send_all_but([0, 1, 3, 4, 8])
-    expect ask("list") == "{file.id()} tool.tar pieces=5/9 rebuilt=1\nok 1"
+    expect ask("list")
+      == "{file.id()} tool.tar receiving pieces=5/9 rebuilt=1 rejected=0 size=17 piece-size=2"
+        + " rows=3 columns=3 sha256={codec.hex(file.manifest.checksum)}\nok 1"
+    expect file.released() is none
   })
 }
 
@@ -124,10 +158,10 @@ test "a packet counts once, however often it comes, and survives a power cut" {
   file = one_grid()
   with_server(() => {
     for _ in 0..2 { file.send_all_but([0, 1, 3, 4]) }
-    expect file.status() == "pieces=5/9 rebuilt=0"
+    expect file.status() == "receiving pieces=5/9 rebuilt=0 rejected=0"
     power_loss()
     start([])
-    expect file.status() == "pieces=5/9 rebuilt=0"
+    expect file.status() == "receiving pieces=5/9 rebuilt=0 rejected=0"
   })
 }
 
@@ -137,9 +171,97 @@ test "a packet that can't be saved counts as lost" {
     send_datagram(file.datagrams()[0])
     set_disk_fault(each(:full, :error))
     send_datagram(file.datagrams()[1])
-    expect file.status() == "pieces=1/9 rebuilt=0"
+    expect file.status() == "receiving pieces=1/9 rebuilt=0 rejected=0"
     set_disk_fault(:ok)
     send_datagram(file.datagrams()[1])
-    expect file.status() == "pieces=2/9 rebuilt=0"
+    expect file.status() == "receiving pieces=2/9 rebuilt=0 rejected=0"
+  })
+}
+
+// Sizes on each side of the end of a piece, a row and a grid.
+test "a file of any size is released, even without its first or last piece" {
+  file = sample("abcdefghijklmnopqrstuvwxyz0123456789ABC"[..each(0, 1, 2, 6, 7, 17, 18, 19, 39)])
+  last_piece =
+    file.datagrams().find_last_where(datagram => packet.decode(datagram)?.part is some(:piece(_)))
+  lost = each(0, last_piece else panic("every file has a piece"))
+  with_server(() => {
+    file.send_all_but([lost])
+    pieces = file.manifest.piece_count()
+    expect file.status() == "released pieces={pieces}/{pieces} rebuilt=1 rejected=0"
+    expect file.released() == file.contents
+  })
+}
+
+test "pieces that were rebuilt are used to rebuild others" {
+  file = one_grid()
+  with_server(() => {
+    file.send_all_but([0, 1, 4, 5, 8, 11])
+    expect file.status() == "released pieces=9/9 rebuilt=5 rejected=0"
+    expect file.released() == file.contents
+  })
+}
+
+test "a file with the wrong checksum isn't released, and can then be sent again" {
+  file = one_grid()
+  forgery = Sample { ..file, contents: "abcdefghijklmnoXq" }
+  with_server(() => {
+    forgery.send_all_but([9, 10, 11, 12, 13, 14])
+    expect file.status() == "receiving pieces=0/9 rebuilt=0 rejected=1"
+    expect file.released() is none
+
+    file.send_all_but([7])
+    expect file.status() == "released pieces=9/9 rebuilt=1 rejected=1"
+    expect file.released() == file.contents
+  })
+}
+
+test "a released file isn't changed by later packets, or by another file with its name" {
+  (file, next_version) = (one_grid(), sample("version two"))
+  with_server(() => {
+    file.send_all_but([])
+    Sample { ..file, contents: "ABCDEFGHIJKLMNOPQ" }.send_all_but([])
+    next_version.send_all_but([])
+    expect file.released() == file.contents and next_version.released() == next_version.contents
+  })
+}
+
+test "the operator is given one corner of a rectangle, and all of a grid that never came" {
+  file = sample("abcdefghijklmnopqrstuvwxyz0123456789ABC")
+  with_server(() => {
+    expect ask("missing {file.id()}") == "error no-such-transfer"
+    file.send_all_but([0, 1, 3, 4] + List.filled_by(15, at => 15 + at))
+    expect ask("missing {file.id()}") == "4\n9-17\nok 10"
+    file.resend(file.missing())
+    expect file.released() == file.contents
+    expect ask("missing {file.id()}") == "ok 0"
+  })
+}
+
+test "whatever is lost, the file is released by the last piece on the list, and no sooner" (
+  is_lost: [Bool; 26],
+  held_back: Size,
+) {
+  file = sample("abcdefghijklmnopqrstuvwxyz0")
+  var lost = List<Int>()
+  for at in 0..file.datagrams().size {
+    if is_lost[at] { lost.push(at) }
+  }
+
+  with_server(() => {
+    file.send_all_but(lost)
+    if lost.size == file.datagrams().size {
+      expect file.status() == "unknown"
+      return
+    }
+
+    var listed = file.missing()
+    if not listed.is_empty() {
+      last = listed.remove(held_back % listed.size)
+      file.resend(listed)
+      expect file.released() is none and file.missing().size == 1
+      file.resend([last])
+    }
+
+    expect file.released() == file.contents
   })
 }

@@ -1,20 +1,24 @@
 // The inside port. An operator sends one command on each line, and the last line of each reply
 // begins with `ok` or `error`.
+import codec
 import net
+import tasks
 import server/auth_throttle
 import server/config
 import server/listener
+import /share/ranges
 import ./state { database, Transfer }
 
 const max_line_size = 1024
 
 pub const options: listener.Options = listener.Options { idle_timeout: 10m, shutdown_timeout: 4s }
 
-type Command = list
+type Command = list | missing(id: Text)
 
 fn parse_command(line: [u8]) -> Command? {
   match (try line.utf8()).words().list() {
     ["list"] => :list
+    ["missing", id] => :missing(id)
     else => none
   }
 }
@@ -31,6 +35,7 @@ pub fn handle_connection(edit connection: listener.Connection, tokens: config.To
     command = parse_command(line) else return connection.send("error bad-command\n")
     match command {
       :list => list(edit connection)
+      :missing(id) => missing(edit connection, id)
     }
   }
 }
@@ -53,7 +58,27 @@ fn list(edit connection: listener.Connection) {
 
 fn describe(id: Str, transfer: Transfer) -> Text {
   manifest = transfer.manifest
-  "{id} {manifest.name} pieces={transfer.held}/{manifest.piece_count()} rebuilt={transfer.rebuilt}\n"
+  "{id} {manifest.name} {transfer.phase.name} pieces={transfer.held}/{manifest.piece_count()}"
+    + " rebuilt={transfer.rebuilt} rejected={transfer.rejections} size={manifest.size}"
+    + " piece-size={manifest.piece_size} rows={manifest.rows} columns={manifest.columns}"
+    + " sha256={codec.hex(manifest.checksum)}\n"
+}
+
+// Sends a line for each grid that needs pieces. The whole reply comes from one moment's state.
+fn missing(edit connection: listener.Connection, id: Str) {
+  state = database.state()
+  transfer = state.transfers.get(id) else return connection.send("error no-such-transfer\n")
+  if transfer.phase != :receiving { return connection.send("ok 0\n") }
+
+  var total = 0
+  for grid in 0..transfer.manifest.grid_count() {
+    numbers = state.resend_list(id, transfer.manifest, grid)
+    if not numbers.is_empty() { connection.send("{ranges.format(numbers)}\n") }
+    total += numbers.size
+    if not tasks.yield_now() { fail listener.EndReason.aborted }
+  }
+
+  connection.send("ok {total}\n")
 }
 
 pub fn send_goodbye(socket: net.Conn, reason: listener.EndReason) {

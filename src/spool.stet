@@ -56,3 +56,8 @@ pub fn Spool.rebuild(self, grid: GridNumber, repair: Repair) {
 }
 
 pub fn Spool.sync(self) { @file.sync() }
+
+// Leaves just the file that was sent. Call it only once every piece is there.
+pub fn drop_parity(path: Path, manifest: Manifest) {
+  io.open_to_write(path, create: false).resize(manifest.size)
+}

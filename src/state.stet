@@ -1,14 +1,21 @@
 // What the server has saved about each transfer, and the ways in which that changes.
-import server/saved_state
+import server/jobs
+import server/saved_state { Tx }
 import server/store
 import /share/manifest { GridNumber, Manifest }
 import ./arrivals { Arrivals }
 
+// A transfer is `checking` from when it has every piece until its checksum has been compared.
+pub type Phase = receiving | checking | released
+pub type Verdict = released | rejected
+
 pub data Transfer {
   manifest: Manifest,
   spool_name: Text,
-  held: Size = 0,     // how many of the file's pieces are here
-  rebuilt: Size = 0,  // how many of those came from parity
+  phase: Phase = :receiving,
+  held: Size = 0,        // how many of the file's pieces are here
+  rebuilt: Size = 0,     // how many of those came from parity
+  rejections: Size = 0,  // how often it had every piece, and then failed its check
 }
 
 // What one batch of packets did for a transfer.
@@ -24,11 +31,30 @@ pub State is store.Tables
 pub const database = saved_state.Database<State>.new()
 
 pub State is saved_state.Stored {
-  fn rules(_before: State, _after: State, edit _tx: saved_state.Tx) {}
+  keeps_jobs = true
+
+  fn rules(before: State, after: State, edit tx: Tx) {
+    counts_match = after.transfers.all_changes(before.transfers, (_, _, transfer) => {
+      transfer is not some(row)
+        or (row.phase == :receiving) == (row.held < row.manifest.piece_count())
+    })
+
+    tx.guard_rule("a transfer is receiving for just as long as it lacks a piece", counts_match)
+  }
 }
+
+// Each job holds the id of a transfer that's `checking`.
+pub data Releases {}
+pub Releases is jobs.Queue { name = "releases" }
 
 pub fn State.arrivals(self, id: Str, grid: GridNumber) -> Arrivals {
   @grids.get((id, grid)) else Arrivals()
+}
+
+// Returns the numbers of the pieces to resend for one grid, in rising order.
+pub fn State.resend_list(self, id: Str, manifest: Manifest, grid: GridNumber) -> List<Int> {
+  cells = @arrivals(id, grid).losses(manifest, grid).resend_list()
+  cells.map(cell => manifest.piece_number(grid, cell))
 }
 
 pub fn State.begin(edit self, manifest: Manifest, spool_name: Str) -> Transfer {
@@ -37,7 +63,7 @@ pub fn State.begin(edit self, manifest: Manifest, spool_name: Str) -> Transfer {
   transfer
 }
 
-pub fn State.record(edit self, id: Str, progress: Progress) {
+pub fn State.record(edit self, edit tx: Tx, id: Str, progress: Progress) {
   var transfer = @transfers.get(id) else panic("a transfer begins before it makes progress")
   for grid, arrivals in progress.grids {
     transfer.held += arrivals.piece_count() - @arrivals(id, grid).piece_count()
@@ -45,5 +71,38 @@ pub fn State.record(edit self, id: Str, progress: Progress) {
   }
 
   transfer.rebuilt += progress.rebuilt
+  if transfer.held == transfer.manifest.piece_count() {
+    transfer.phase = :checking
+    _ = @grids.remove_range(:under(id))
+    Releases {}.add(edit tx, id, id)
+  }
+
+  @transfers.put(id, transfer)
+}
+
+pub fn State.settle(edit self, edit tx: Tx, id: Str, verdict: Verdict) {
+  var transfer = @transfers.get(id) else panic("a transfer is kept while it's being checked")
+  match verdict {
+    :released => {
+      transfer.phase = :released
+      tx.log_after_commit("released {id} {transfer.manifest.name}")
+    }
+
+    // Nothing shows which piece is wrong, so all of them have to be sent again.
+    :rejected => {
+      transfer = Transfer {
+        ..transfer,
+        phase: :receiving,
+        held: 0,
+        rebuilt: 0,
+        rejections: transfer.rejections + 1,
+      }
+
+      tx.log_after_commit(
+        "{id} {transfer.manifest.name} failed its check, and has to be sent again"
+      )
+    }
+  }
+
   @transfers.put(id, transfer)
 }
