@@ -1,5 +1,6 @@
 // The outside port. One task only receives, so that the socket is emptied while the disk is busy.
 // Another takes all that has arrived as a batch, writes it, repairs what it can, and saves that.
+import error
 import net
 import queue
 import tasks
@@ -52,14 +53,14 @@ fn save_packets(data: Path, manifest: Manifest, packets: [Packet]) {
   if transfer.manifest != manifest { return }
   if transfer.phase != :receiving { return }
 
-  spool = spool.open(data, transfer.spool_name, manifest)
+  file = spool.open(data, transfer.spool_name, manifest)
   var progress = Progress {}
   for grid, grid_packets in packets.group_by(packet => packet.grid) {
     before = database.state().arrivals(id, grid)
     var arrivals = before
-    write_new(spool, grid_packets, edit arrivals)
+    write_new(file, grid_packets, edit arrivals)
     if arrivals != before {
-      progress.rebuilt += repair(spool, manifest, grid, edit arrivals)
+      progress.rebuilt += repair(file, manifest, grid, edit arrivals)
       progress.grids[grid] = arrivals
     }
 
@@ -69,12 +70,15 @@ fn save_packets(data: Path, manifest: Manifest, packets: [Packet]) {
   if progress.grids.is_empty() { return }
 
   // The bytes have to be durable before the state says that they're here.
-  spool.sync()
-  database.change(rules.no_caller(), (state, tx) => state.record(edit tx, id, progress))
+  file.sync()
+  is_wanted = database.change(rules.no_caller(), (state, tx) => state.record(edit tx, id, progress))
+  if not is_wanted { spool.sweep(data) }
 }
 
 fn begin(manifest: Manifest) -> Transfer {
-  database.change(rules.no_caller(), (state, tx) => state.begin(manifest, tx.new_id()))
+  // Only this task adds transfers, so the room can't be taken before the change.
+  if not database.state().has_room() { fail error.other("too many transfers are unfinished") }
+  database.change(rules.no_caller(), (state, tx) => state.begin(edit tx, manifest))
 }
 
 // The first copy of a packet is the one that's kept.

@@ -34,6 +34,7 @@ fn main() {
   data: Path = options.data?.path() else "data"
   with saved_state.Store = database.open_in("{data}/store") {
     io.make_folders(spool.folder(data))
+    spool.sweep(data)
     socket = net.listen_udp(options.outside.host, options.outside.port)
     database.upkeep().run(() => serve(socket, options.inside, data, tokens))
   }
@@ -45,7 +46,7 @@ fn serve(outside: net.Socket, inside: net.Address, data: Path, tokens: config.To
     inside.port,
     operator.options,
     port => Console.line("listening on {inside.line_with_port(port)}"),
-    connection => operator.handle_connection(edit connection, tokens),
+    connection => operator.handle_connection(edit connection, data, tokens),
     operator.send_goodbye,
     background: () => {
       _ = tasks.all(() => receive(outside, data), () => release.run(data))

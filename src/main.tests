@@ -1,13 +1,15 @@
 // These tests run the real main on a simulated network, disk and clock.
 import codec
 import sha256
+import tasks
 import server/scenarios {
-  checkpoint, close, power_loss, read_file, wait, send_sigterm, set_disk_fault, start,
-  udp_connect_to, write_bytes,
+  checkpoint, close, count_files_containing, write_file, power_loss, read_file, wait, send_sigterm,
+  set_disk_fault, start, udp_connect_to, write_bytes,
 }
 import /share/cutting
 import /share/manifest { Manifest }
 import /share/packet
+import ./state { max_unfinished }
 
 with scenarios
 
@@ -263,5 +265,60 @@ test "whatever is lost, the file is released by the last piece on the list, and 
     }
 
     expect file.released() == file.contents
+  })
+}
+
+test "forgetting a transfer erases its pieces, and leaves a released file alone" {
+  (unfinished, finished) = (one_grid(), sample("finished"))
+  with_server(() => {
+    unfinished.send_all_but([5, 7, 8, 4])
+    finished.send_all_but([])
+    expect count_files_containing("abcdefgh") == 1
+    for file in [unfinished, finished] { expect ask("forget {file.id()}") == "ok" }
+    expect count_files_containing("abcdefgh") == 0
+    expect finished.released() == finished.contents
+    expect ask("forget {finished.id()}") == "error no-such-transfer"
+
+    unfinished.resend([8])
+    expect unfinished.missing() == [0, 1, 2, 3, 4, 5, 6, 7]
+  })
+}
+
+test "a spool that a crash left behind is removed at the next start" {
+  with_server(() => {
+    write_file("data/spool/stray", "x")
+    start([])
+    expect read_file("data/spool/stray") is none
+  })
+}
+
+test "a full server refuses new transfers, and still finishes the old ones" {
+  files = List.filled_by(max_unfinished + 1, number => sample("abcd", "file-{number}"))
+  with_server(() => {
+    for file in files { send_datagram(file.datagrams()[0]) }
+    wait(10s)
+    expect files[max_unfinished].status() == "unknown"
+    files[0].resend([1])
+    files[max_unfinished].resend([0, 1])
+    expect files[0].released() == "abcd" and files[max_unfinished].released() == "abcd"
+  })
+}
+
+test "a transfer that's forgotten as its packets arrive can still be finished" {
+  file = one_grid()
+  with_server(() => {
+    file.resend([0, 1, 2, 3, 4, 5])
+    simulate(only: [], () => {
+      _ = tasks.all(() => file.resend([6, 7, 8]), () => ask("forget {file.id()}"))
+    })
+
+    if file.released() is none {
+      file.resend([0])
+      file.resend(file.missing())
+      expect file.status() == "released pieces=9/9 rebuilt=0 rejected=0"
+    }
+
+    expect file.released() == file.contents
+    expect count_files_containing("mnopq") == 1
   })
 }

@@ -6,25 +6,28 @@ import tasks
 import server/auth_throttle
 import server/config
 import server/listener
+import server/rules
 import /share/ranges
+import ./spool
 import ./state { database, Transfer }
 
 const max_line_size = 1024
 
 pub const options: listener.Options = listener.Options { idle_timeout: 10m, shutdown_timeout: 4s }
 
-type Command = list | missing(id: Text)
+type Command = list | missing(id: Text) | forget(id: Text)
 
 fn parse_command(line: [u8]) -> Command? {
   match (try line.utf8()).words().list() {
     ["list"] => :list
     ["missing", id] => :missing(id)
+    ["forget", id] => :forget(id)
     else => none
   }
 }
 
-pub fn handle_connection(edit connection: listener.Connection, tokens: config.Tokens) {
-  if sign_in(edit connection, tokens) is none { return connection.send("error denied\n") }
+pub fn handle_connection(edit connection: listener.Connection, data: Path, tokens: config.Tokens) {
+  name = sign_in(edit connection, tokens) else return connection.send("error denied\n")
   connection.send("ok\n")
 
   loop {
@@ -36,6 +39,7 @@ pub fn handle_connection(edit connection: listener.Connection, tokens: config.To
     match command {
       :list => list(edit connection)
       :missing(id) => missing(edit connection, id)
+      :forget(id) => connection.send(forget(data, name, id))
     }
   }
 }
@@ -79,6 +83,23 @@ fn missing(edit connection: listener.Connection, id: Str) {
   }
 
   connection.send("ok {total}\n")
+}
+
+fn forget(data: Path, operator: Str, id: Str) -> Str {
+  outcome = database.change(rules.no_caller(), (state, _) => state.forget(id)) catch e {
+    Log.line("couldn't forget {id}: {e}")
+    return "error try-later\n"
+  }
+
+  match outcome {
+    :unknown => "error no-such-transfer\n"
+    :busy => "error try-later\n"
+    :forgotten => {
+      Log.line("{operator} forgot {id}")
+      spool.sweep(data)
+      "ok\n"
+    }
+  }
 }
 
 pub fn send_goodbye(socket: net.Conn, reason: listener.EndReason) {

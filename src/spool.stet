@@ -4,6 +4,7 @@ import io
 import /share/grid { Part, add_to_parity }
 import /share/manifest { GridNumber, Manifest }
 import ./losses { Repair }
+import ./state { database }
 
 pub type Spool { file: io.File, manifest: Manifest }
 
@@ -60,4 +61,18 @@ pub fn Spool.sync(self) { @file.sync() }
 // Leaves just the file that was sent. Call it only once every piece is there.
 pub fn drop_parity(path: Path, manifest: Manifest) {
   io.open_to_write(path, create: false).resize(manifest.size)
+}
+
+// Removes the spools of transfers that are gone. One that's missed is removed by the next sweep.
+pub fn sweep(data: Path) {
+  {
+    // A transfer is saved before its spool is made, so the state has to be read after the folder.
+    names = io.list_names(folder(data))
+    in_use = database.state().spool_names()
+    for name in names {
+      if not in_use.has(name) { io.remove(path(data, name)) }
+    }
+  } catch e {
+    Log.line("couldn't remove old spools: {e}")
+  }
 }

@@ -5,6 +5,9 @@ import server/store
 import /share/manifest { GridNumber, Manifest }
 import ./arrivals { Arrivals }
 
+pub const max_unfinished = 100
+const max_released = 10_000
+
 // A transfer is `checking` from when it has every piece until its checksum has been compared.
 pub type Phase = receiving | checking | released
 pub type Verdict = released | rejected
@@ -12,17 +15,30 @@ pub type Verdict = released | rejected
 pub data Transfer {
   manifest: Manifest,
   spool_name: Text,
+  began: Moment,
   phase: Phase = :receiving,
   held: Size = 0,        // how many of the file's pieces are here
   rebuilt: Size = 0,     // how many of those came from parity
   rejections: Size = 0,  // how often it had every piece, and then failed its check
 }
 
+pub data TransferIndexes { unfinished: store.Index<Moment>, released: store.Index<Moment> }
+
+pub TransferIndexes is store.Indexes<Text, Transfer> {
+  fn add_keys(edit self, _id: Text, transfer: Transfer) {
+    match transfer.phase {
+      :receiving | :checking => @unfinished.add(transfer.began)
+      :released => @released.add(transfer.began)
+    }
+  }
+}
+
 // What one batch of packets did for a transfer.
 pub data Progress { grids: Map<GridNumber, Arrivals> = Map(), rebuilt: Size = 0 }
 
 pub type State {
-  pub readonly transfers: store.Table<Text, Transfer> = store.Table(),
+  pub readonly transfers: store.Table<Text, Transfer, store.InMemory, TransferIndexes> =
+    store.Table(),
   grids: store.Table<(Text, Int), Arrivals> = store.Table(),  // A grid has no row until it's used.
 }
 
@@ -57,14 +73,22 @@ pub fn State.resend_list(self, id: Str, manifest: Manifest, grid: GridNumber) ->
   cells.map(cell => manifest.piece_number(grid, cell))
 }
 
-pub fn State.begin(edit self, manifest: Manifest, spool_name: Str) -> Transfer {
-  transfer = Transfer { manifest, spool_name }
+pub fn State.has_room(self) -> Bool {
+  @transfers.all_by(it => it.unfinished).count() < max_unfinished
+}
+
+// Nothing is ever dropped to make room, since a stranger's packets could then wipe out real work.
+pub fn State.begin(edit self, edit tx: Tx, manifest: Manifest) -> Transfer {
+  require @has_room()
+
+  transfer = Transfer { manifest, spool_name: tx.new_id(), began: tx.now }
   @transfers.insert(manifest.id(), transfer)
   transfer
 }
 
-pub fn State.record(edit self, edit tx: Tx, id: Str, progress: Progress) {
-  var transfer = @transfers.get(id) else panic("a transfer begins before it makes progress")
+// Returns false if an operator has forgotten the transfer since the batch began.
+pub fn State.record(edit self, edit tx: Tx, id: Str, progress: Progress) -> Bool {
+  var transfer = @transfers.get(id) else return false
   for grid, arrivals in progress.grids {
     transfer.held += arrivals.piece_count() - @arrivals(id, grid).piece_count()
     @grids.put((id, grid), arrivals)
@@ -78,12 +102,14 @@ pub fn State.record(edit self, edit tx: Tx, id: Str, progress: Progress) {
   }
 
   @transfers.put(id, transfer)
+  true
 }
 
 pub fn State.settle(edit self, edit tx: Tx, id: Str, verdict: Verdict) {
   var transfer = @transfers.get(id) else panic("a transfer is kept while it's being checked")
   match verdict {
     :released => {
+      @keep_newest_released(max_released - 1)
       transfer.phase = :released
       tx.log_after_commit("released {id} {transfer.manifest.name}")
     }
@@ -105,4 +131,24 @@ pub fn State.settle(edit self, edit tx: Tx, id: Str, verdict: Verdict) {
   }
 
   @transfers.put(id, transfer)
+}
+
+// A released transfer is remembered so that its late packets don't begin it again.
+fn State.keep_newest_released(edit self, count: Size) {
+  excess = max(@transfers.all_by(it => it.released).count() - count, 0)
+  _ = @transfers.remove_range_by(it => it.released, :all, excess)
+}
+
+pub type Forgetting = forgotten | unknown | busy
+
+pub fn State.forget(edit self, id: Str) -> Forgetting {
+  transfer = @transfers.get(id) else return :unknown
+  if transfer.phase == :checking { return :busy }
+  @transfers.remove(id)
+  _ = @grids.remove_range(:under(id))
+  :forgotten
+}
+
+pub fn State.spool_names(self) -> List<Text> {
+  @transfers.all_by(it => it.unfinished).map(row => row.value().spool_name)
 }
