@@ -47,7 +47,7 @@ fn save_batch(data: Path, batch: [Packet]) {
 
 fn save_packets(data: Path, manifest: Manifest, packets: [Packet]) {
   id = manifest.id()
-  transfer = database.state().transfers.get(id) else begin(manifest)
+  transfer = find_or_begin(manifest)
 
   // An id is short, so a sender could find two manifests that share one.
   if transfer.manifest != manifest { return }
@@ -71,14 +71,15 @@ fn save_packets(data: Path, manifest: Manifest, packets: [Packet]) {
 
   // The bytes have to be durable before the state says that they're here.
   file.sync()
-  is_wanted = database.change(rules.no_caller(), (state, tx) => state.record(edit tx, id, progress))
-  if not is_wanted { spool.sweep(data) }
+  database.change(rules.no_caller(), (state, tx) => state.record(edit tx, id, progress))
 }
 
-fn begin(manifest: Manifest) -> Transfer {
-  // Only this task adds transfers, so the room can't be taken before the change.
-  if not database.state().has_room() { fail error.other("too many transfers are unfinished") }
+fn find_or_begin(manifest: Manifest) -> Transfer {
+  saved = database.state()
+  id = manifest.id()
+  if not saved.needs_spool(id) and saved.transfers.get(id) is some(transfer) { return transfer }
   database.change(rules.no_caller(), (state, tx) => state.begin(edit tx, manifest))
+    else fail error.other("too many transfers are unfinished")
 }
 
 // The first copy of a packet is the one that's kept.

@@ -34,7 +34,7 @@ fn main() {
   data: Path = options.data?.path() else "data"
   with saved_state.Store = database.open_in("{data}/store") {
     io.make_folders(spool.folder(data))
-    spool.sweep(data)
+    release.make_folders(data)
     socket = net.listen_udp(options.outside.host, options.outside.port)
     database.upkeep().run(() => serve(socket, options.inside, data, tokens))
   }
@@ -46,10 +46,14 @@ fn serve(outside: net.Socket, inside: net.Address, data: Path, tokens: config.To
     inside.port,
     operator.options,
     port => Console.line("listening on {inside.line_with_port(port)}"),
-    connection => operator.handle_connection(edit connection, data, tokens),
+    connection => operator.handle_connection(edit connection, tokens),
     operator.send_goodbye,
     background: () => {
-      _ = tasks.all(() => receive(outside, data), () => release.run(data))
+      _ = tasks.all(
+        () => receive(outside, data),
+        () => release.run(data),
+        () => spool.keep_sweeping(data),
+      )
     },
   )
   if not has_listened { tasks.quit(1) }

@@ -9,6 +9,7 @@ import server/scenarios {
 import /share/cutting
 import /share/manifest { Manifest }
 import /share/packet
+import ./spool { sweep_interval }
 import ./state { max_unfinished }
 
 with scenarios
@@ -275,6 +276,7 @@ test "forgetting a transfer erases its pieces, and leaves a released file alone"
     finished.send_all_but([])
     expect count_files_containing("abcdefgh") == 1
     for file in [unfinished, finished] { expect ask("forget {file.id()}") == "ok" }
+    wait(sweep_interval)
     expect count_files_containing("abcdefgh") == 0
     expect finished.released() == finished.contents
     expect ask("forget {finished.id()}") == "error no-such-transfer"
@@ -284,11 +286,15 @@ test "forgetting a transfer erases its pieces, and leaves a released file alone"
   })
 }
 
-test "a spool that a crash left behind is removed at the next start" {
+test "a sweep removes a stray spool, and keeps one that's in use" {
+  file = one_grid()
   with_server(() => {
+    file.resend([0, 1, 2, 3, 4, 5, 6, 7])
     write_file("data/spool/stray", "x")
-    start([])
+    wait(sweep_interval * 2)
     expect read_file("data/spool/stray") is none
+    file.resend([8])
+    expect file.released() == file.contents
   })
 }
 
@@ -319,6 +325,56 @@ test "a transfer that's forgotten as its packets arrive can still be finished" {
     }
 
     expect file.released() == file.contents
+    wait(sweep_interval)
     expect count_files_containing("mnopq") == 1
+  })
+}
+
+// `simulate` runs these many times, with a crash, a power cut or a bad disk at each step.
+test "whatever fails, nothing wrong is released, and the list still finishes the file" {
+  file = one_grid()
+  with_server(() => {
+    file.send_all_but([0, 1, 2, 3, 4, 5])
+    simulate(() => file.resend([1, 2]))
+    expect file.released() is none or file.released() == file.contents
+
+    wait(1m)
+    file.resend(file.missing())
+    power_loss()
+    start([])
+    expect file.released() == file.contents
+    expect file.status().starts_with("released") and file.status().ends_with("rejected=0")
+  })
+}
+
+test "whatever fails as a transfer begins, the pieces that it reports are really there" {
+  file = sample("abcdef")
+  with_server(() => {
+    simulate(() => file.resend([0]))
+    file.resend([1])
+    listed = file.missing()
+    power_loss()
+    start([])
+    file.resend(listed)
+    expect file.status() == "released pieces=3/3 rebuilt=0 rejected=0"
+    expect file.released() == file.contents
+  })
+}
+
+test "two senders and an operator can act at once" {
+  files = [one_grid(), sample("ABCDEFGHIJKLMNOPQ")]
+  with_server(() => {
+    simulate(only: [], () => tasks.each_index(3, task => {
+      if task == 2 {
+        expect ask("list").contains("ok ")
+        return
+      }
+
+      udp_connect_to("sender-{task}", 7000)
+      for datagram in files[task].datagrams()[3..] { send_datagram(datagram, "sender-{task}") }
+    }))
+
+    wait(5s)
+    for file in files { expect file.released() == file.contents }
   })
 }

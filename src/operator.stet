@@ -8,7 +8,6 @@ import server/config
 import server/listener
 import server/rules
 import /share/ranges
-import ./spool
 import ./state { database, Transfer }
 
 const max_line_size = 1024
@@ -26,7 +25,7 @@ fn parse_command(line: [u8]) -> Command? {
   }
 }
 
-pub fn handle_connection(edit connection: listener.Connection, data: Path, tokens: config.Tokens) {
+pub fn handle_connection(edit connection: listener.Connection, tokens: config.Tokens) {
   name = sign_in(edit connection, tokens) else return connection.send("error denied\n")
   connection.send("ok\n")
 
@@ -39,7 +38,7 @@ pub fn handle_connection(edit connection: listener.Connection, data: Path, token
     match command {
       :list => list(edit connection)
       :missing(id) => missing(edit connection, id)
-      :forget(id) => connection.send(forget(data, name, id))
+      :forget(id) => connection.send(forget(name, id))
     }
   }
 }
@@ -85,7 +84,7 @@ fn missing(edit connection: listener.Connection, id: Str) {
   connection.send("ok {total}\n")
 }
 
-fn forget(data: Path, operator: Str, id: Str) -> Str {
+fn forget(operator: Str, id: Str) -> Str {
   outcome = database.change(rules.no_caller(), (state, _) => state.forget(id)) catch e {
     Log.line("couldn't forget {id}: {e}")
     return "error try-later\n"
@@ -96,7 +95,6 @@ fn forget(data: Path, operator: Str, id: Str) -> Str {
     :busy => "error try-later\n"
     :forgotten => {
       Log.line("{operator} forgot {id}")
-      spool.sweep(data)
       "ok\n"
     }
   }

@@ -8,8 +8,6 @@ import /share/manifest { Manifest }
 import ./spool
 import ./state { database, Releases, Verdict }
 
-const chunk_size = 256 << 10
-
 // A disk that fails only delays a release.
 const job_options = jobs.Options {
   waits: [1s, 5s, 30s],
@@ -19,6 +17,11 @@ const job_options = jobs.Options {
   limits: tasks.Limits { cpu: :per_slice(10s) },
 }
 
+pub fn make_folders(data: Path) {
+  io.make_folders("{data}/staging")
+  io.make_folders("{data}/released")
+}
+
 pub fn run(data: Path) {
   Releases {}.run(
     database,
@@ -26,7 +29,7 @@ pub fn run(data: Path) {
     job => {
       transfer = database.state().transfers.get(job.value)
         else panic("a transfer is kept while it's being checked")
-      release(data, spool.path(data, transfer.spool_name), transfer.manifest) catch e {
+      release(data, transfer.spool_name, transfer.manifest) catch e {
         fail e.error()
       }
     },
@@ -37,7 +40,7 @@ pub fn run(data: Path) {
 
 // A file's folder is named after its checksum, so a release never replaces different contents.
 // This may be called again after a crash at any point.
-pub fn release(data: Path, spooled: Path, manifest: Manifest) -> Verdict {
+pub fn release(data: Path, spool_name: Str, manifest: Manifest) -> Verdict {
   // A file is moved only if its checksum, as just read from the disk, is the one that was sent.
   claim before io.rename(from, _, _) {
     last checksum_of(checked) returned checksum
@@ -45,31 +48,45 @@ pub fn release(data: Path, spooled: Path, manifest: Manifest) -> Verdict {
       and checksum == manifest.checksum
   }
 
-  folder: Path = "{data}/released/{codec.hex(manifest.checksum)}"
-  destination: Path = "{folder}/{manifest.name}"
-  if not io.exists(spooled) {
-    // An earlier try moved the file, and was stopped before it could say so.
-    is_there = io.exists(destination) and checksum_of(destination) == manifest.checksum
-    if not is_there { return :rejected }
-    io.sync_parent(destination)
-    return :released
+  // What's released is a new copy, since a sync of the spool may have failed at some point, and a
+  // disk can then lose bytes that still read back.
+  staged: Path = "{data}/staging/{spool_name}"
+  io.remove(staged)
+  copy_start(spool.path(data, spool_name), staged, manifest.size)
+  if checksum_of(staged) != manifest.checksum {
+    io.remove(staged)
+    return :rejected
   }
 
-  spool.drop_parity(spooled, manifest)
-  if checksum_of(spooled) != manifest.checksum { return :rejected }
+  folder: Path = "{data}/released/{codec.hex(manifest.checksum)}"
   io.make_folders(folder)
-  io.rename(spooled, destination)
+  io.rename(staged, "{folder}/{manifest.name}")
   :released
+}
+
+// If another program has removed or shortened the spool, the copy is short, and fails its check.
+fn copy_start(from: Path, to: Path, size: Size) {
+  copied = io.create_new(to, none)
+  if io.exists(from) {
+    var at = 0
+    io.open(from).read_with(max_bytes: size, chunk => {
+      copied.write_at_yielding(at, chunk)
+      at += chunk.size
+      if not tasks.yield_now() { fail copied.error(:canceled) }
+    })
+  }
+
+  copied.sync()
+  copied.close()
 }
 
 fn checksum_of(path: Path) -> [u8; 32] {
   file = io.open(path)
-  var hash = sha256.Sha256.new(), chunk = List.filled(chunk_size, u8(0)), at = 0
-  loop {
-    size = file.read_at(at, edit chunk)
-    hash.add(chunk[..size])
-    if size < chunk_size { return hash.digest() }
-    at += size
+  var hash = sha256.Sha256.new()
+  file.read_with(chunk => {
+    hash.add(chunk)
     if not tasks.yield_now() { fail file.error(:canceled) }
-  }
+  })
+
+  hash.digest()
 }

@@ -1,10 +1,13 @@
 // The file that holds an unfinished transfer. Each piece is where it belongs in the finished file,
 // and all the parity comes after the last piece.
 import io
+import tasks
 import /share/grid { Part, add_to_parity }
 import /share/manifest { GridNumber, Manifest }
 import ./losses { Repair }
 import ./state { database }
+
+pub const sweep_interval = 10s
 
 pub type Spool { file: io.File, manifest: Manifest }
 
@@ -58,21 +61,16 @@ pub fn Spool.rebuild(self, grid: GridNumber, repair: Repair) {
 
 pub fn Spool.sync(self) { @file.sync() }
 
-// Leaves just the file that was sent. Call it only once every piece is there.
-pub fn drop_parity(path: Path, manifest: Manifest) {
-  io.open_to_write(path, create: false).resize(manifest.size)
+// Removes the spools that no transfer needs any more, until it's canceled.
+pub fn keep_sweeping(data: Path) {
+  while tasks.sleep(sweep_interval) is :woke {
+    sweep(data) catch e { Log.line("couldn't remove old spools: {e}") }
+  }
 }
 
-// Removes the spools of transfers that are gone. One that's missed is removed by the next sweep.
-pub fn sweep(data: Path) {
-  {
-    // A transfer is saved before its spool is made, so the state has to be read after the folder.
-    names = io.list_names(folder(data))
-    in_use = database.state().spool_names()
-    for name in names {
-      if not in_use.has(name) { io.remove(path(data, name)) }
-    }
-  } catch e {
-    Log.line("couldn't remove old spools: {e}")
-  }
+fn sweep(data: Path) {
+  // A spool's name is saved before its file is made, so the state has to be read after the folder.
+  names = io.list_names(folder(data))
+  in_use = database.state().spool_names()
+  for name in names { if not in_use.has(name) { io.remove(path(data, name)) } }
 }

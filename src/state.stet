@@ -73,22 +73,30 @@ pub fn State.resend_list(self, id: Str, manifest: Manifest, grid: GridNumber) ->
   cells.map(cell => manifest.piece_number(grid, cell))
 }
 
-pub fn State.has_room(self) -> Bool {
-  @transfers.all_by(it => it.unfinished).count() < max_unfinished
+// A disk may never save what's written to a file whose first sync failed. So until some of a
+// transfer's packets have been saved, each batch starts a new spool.
+pub fn State.needs_spool(self, id: Str) -> Bool {
+  transfer = @transfers.get(id) else return true
+  transfer.phase == :receiving and @grids.count_under(id) == 0
 }
 
-// Nothing is ever dropped to make room, since a stranger's packets could then wipe out real work.
-pub fn State.begin(edit self, edit tx: Tx, manifest: Manifest) -> Transfer {
-  require @has_room()
+// Adds the transfer if it's new, and returns none if there's no room for it. Nothing is dropped to
+// make room, since a stranger's packets could then wipe out real work.
+pub fn State.begin(edit self, edit tx: Tx, manifest: Manifest) -> Transfer? {
+  id = manifest.id()
+  if not @transfers.has(id) {
+    if @transfers.all_by(it => it.unfinished).count() >= max_unfinished { return none }
+    @transfers.insert(id, Transfer { manifest, spool_name: tx.new_id(), began: tx.now })
+  } else if @needs_spool(id) {
+    _ = @transfers.update(id, transfer => { transfer.spool_name = tx.new_id() })
+  }
 
-  transfer = Transfer { manifest, spool_name: tx.new_id(), began: tx.now }
-  @transfers.insert(manifest.id(), transfer)
-  transfer
+  @transfers.get(id)
 }
 
-// Returns false if an operator has forgotten the transfer since the batch began.
-pub fn State.record(edit self, edit tx: Tx, id: Str, progress: Progress) -> Bool {
-  var transfer = @transfers.get(id) else return false
+pub fn State.record(edit self, edit tx: Tx, id: Str, progress: Progress) {
+  // An operator may have forgotten the transfer since the batch began.
+  var transfer = @transfers.get(id) else return
   for grid, arrivals in progress.grids {
     transfer.held += arrivals.piece_count() - @arrivals(id, grid).piece_count()
     @grids.put((id, grid), arrivals)
@@ -102,7 +110,6 @@ pub fn State.record(edit self, edit tx: Tx, id: Str, progress: Progress) -> Bool
   }
 
   @transfers.put(id, transfer)
-  true
 }
 
 pub fn State.settle(edit self, edit tx: Tx, id: Str, verdict: Verdict) {
