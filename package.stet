@@ -5,3 +5,7 @@ limits src/main.stet
   may listen on $--outside, $--inside
   may edit $--data, data
   may read $BACKUP_SENT
+
+limits src/send/main.stet
+  may connect to $--to
+  may read $1

@@ -15,3 +15,22 @@ pub fn format(numbers: [Int]) -> Text {
 
 expect format([]) == ""
 expect format([0, 2, 3, 5, 6, 7, 9]) == "0 2-3 5-7 9"
+
+pub data Range { first: Int, last: Int }
+
+// Returns none unless each word names some of a file's pieces.
+pub fn parse(list: Str, piece_count: Int) -> List<Range>? {
+  var ranges = List<Range>()
+  for word in list.words() {
+    (start, end) = word.cut('-')
+    first = try start.to_int()
+    last = try (end else start).to_int()
+    if not (0 <= first <= last < piece_count) { return none }
+    ranges.push(Range { first, last })
+  }
+
+  ranges
+}
+
+expect parse("0\n2-9 ", 10) == [Range { first: 0, last: 0 }, Range { first: 2, last: 9 }]
+expect parse(each("10", "3-2", "-1", "1-", "1-2-3", "1,2", "ok"), 10) is none

@@ -29,9 +29,7 @@ pub fn run(data: Path) {
     job => {
       transfer = database.state().transfers.get(job.value)
         else panic("a transfer is kept while it's being checked")
-      release(data, transfer.spool_name, transfer.manifest) catch e {
-        fail e.error()
-      }
+      release(data, transfer.spool_name, transfer.manifest) catch e { fail e.error() }
     },
     (edit state, edit tx, id, verdict) => state.settle(edit tx, id, verdict),
     job_options,

@@ -72,5 +72,7 @@ fn sweep(data: Path) {
   // A spool's name is saved before its file is made, so the state has to be read after the folder.
   names = io.list_names(folder(data))
   in_use = database.state().spool_names()
-  for name in names { if not in_use.has(name) { io.remove(path(data, name)) } }
+  for name in names {
+    if not in_use.has(name) { io.remove(path(data, name)) }
+  }
 }

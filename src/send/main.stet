@@ -1,0 +1,101 @@
+// send FILE --to HOST:PORT [--only "3 17-20"]
+//
+// The outside end of the link. It sends a file, or just the pieces on an operator's list, and
+// expects no reply.
+
+import cli
+import error
+import io
+import net
+import settings
+import sha256
+import tasks
+import /share/cutting
+import /share/manifest { FileSize, Manifest, PieceSize, Side, fits_in_max_grids, is_file_name }
+import /share/packet { Packet }
+import /share/ranges { Range }
+
+type Rate = Int where 1 <= it <= 100_000
+
+data Options {
+  file: cli.File,
+  to: settings.Peer,             // the server's outside port
+  only: Text?,                   // the pieces to resend, with the same layout as the first time
+  piece_size: PieceSize = 1200,  // the bytes of the file in each packet
+  rows: Side = 16,
+  columns: Side = 16,
+  rate: Rate = 100,  // the most megabits to send each second
+}
+
+Options is cli.Cli { file as "FILE" }
+
+fn main() -> u8 {
+  options = cli.read<Options>("send") catch e { return cli.report(e) }
+  send(options) catch e { return io.report(1, "send: {e}") }
+  0
+}
+
+fn send(options: Options) {
+  file = io.open(options.file.path())
+  manifest = describe(file, options)
+  var wanted: List<Range>? = none
+  if options.only is some(list) {
+    wanted = ranges.parse(list, manifest.piece_count())
+      else fail error.other("--only takes pieces from 0 to {manifest.piece_count() - 1}")
+  }
+
+  :ok(socket) =
+    Udp.connect(options.to.host, options.to.port) else fail error.other("can't reach that address")
+  var link = Link { socket, rate: options.rate, next_turn: Clock.monotonic() }
+  grid_size = manifest.rows * manifest.columns * manifest.piece_size
+  for grid in 0..manifest.grid_count() {
+    start = grid * grid_size
+    bytes = file.read_exact(start, min(grid_size, manifest.size - start))
+      else fail error.other("the file changed as it was being sent")
+    for packet in cutting.grid_packets(manifest, grid, bytes) {
+      if wanted is not some(listed) or is_listed(packet, listed) { link.send(packet.encode()) }
+    }
+  }
+
+  Console.print("{manifest.id()} {link.sent} packets")
+}
+
+fn describe(file: io.File, options: Options) -> Manifest {
+  Options { piece_size, rows, columns, .. } = options
+  name = options.file.text().split('/').last() else ""
+  if not is_file_name(name) {
+    fail error.other("a name is up to 200 letters, digits and ._+~-, and can't begin with . or -")
+  }
+
+  size = FileSize.of(file.size()) else fail error.other("the file is over 4 GiB")
+  if not fits_in_max_grids(size, piece_size, rows, columns) {
+    fail error.other("a file of this size needs larger pieces or grids")
+  }
+
+  var hash = sha256.Sha256.new()
+  file.read_with(max_bytes: size, chunk => hash.add(chunk))
+  Manifest { checksum: hash.digest(), size, piece_size, rows, columns, name }
+}
+
+fn is_listed(packet: Packet, listed: [Range]) -> Bool {
+  :piece(cell) = packet.part else return false
+  number = packet.manifest.piece_number(packet.grid, cell)
+  listed.any(range => range.first <= number <= range.last)
+}
+
+// The server can't ask a sender to slow down, so the sender keeps its own pace.
+type Link { socket: net.Socket, rate: Rate, next_turn: MonotonicTime, sent: Int = 0 }
+
+fn Link.send(edit self, datagram: [u8]) {
+  now = Clock.monotonic()
+  if @next_turn - now >= 1ms { _ = tasks.sleep(@next_turn - now) }
+
+  // After a stall, it catches up by only a short burst.
+  @next_turn = max(@next_turn, now - 2ms) + 1us * (datagram.size * 8).ceil_div(@rate)
+
+  // A refusal is about an earlier packet, and a real one-way link never carries one.
+  match Udp.write(@socket, datagram) {
+    :sent | :refused => @sent += 1
+    else => fail error.other("the packet couldn't be sent")
+  }
+}

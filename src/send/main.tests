@@ -1,0 +1,53 @@
+import server/scenarios { run_command, udp_listen_at, write_bytes }
+import /share/grid { Cell, Part }
+
+with scenarios
+
+const small_layout = "--to 127.0.0.1:7000 --piece-size 2 --rows 2 --columns 2"
+
+fn with_files(scenario: fn()) {
+  scenarios.run(main, autostart: false, files: [("in/a.txt", "abcde"), ("a b", "x")], () => {
+    udp_listen_at("server", 7000)
+    scenario()
+  })
+}
+
+fn arrived() -> List<(Part, List<u8>)> {
+  var parts = List<(Part, List<u8>)>()
+  while packet.decode(write_bytes("server", [], 1s).bytes()) is some(decoded) {
+    expect decoded.manifest.name == "a.txt" and decoded.manifest.checksum == sha256.sha256("abcde")
+    parts.push((decoded.part, decoded.payload))
+  }
+
+  parts
+}
+
+test "a file is sent as its pieces, and the parity of each row and column" {
+  with_files(() => {
+    expect run_command("in/a.txt {small_layout}").stdout.ends_with(" 7 packets\n")
+    expect arrived() == [
+      (:piece(Cell { row: 0, column: 0 }), ['a', 'b']),
+      (:piece(Cell { row: 0, column: 1 }), ['c', 'd']),
+      (:piece(Cell { row: 1, column: 0 }), ['e']),
+      (:parity(:row(0)), [0x02, 0x06]),
+      (:parity(:row(1)), ['e', 0]),
+      (:parity(:column(0)), [0x04, 'b']),
+      (:parity(:column(1)), ['c', 'd']),
+    ]
+  })
+}
+
+test "a resend has only the listed pieces" {
+  with_files(() => {
+    expect run_command("in/a.txt {small_layout} --only 1-2").exit_code == 0
+    expect arrived().map(part => part.1.utf8_lossy()) == ["cd", "e"]
+  })
+}
+
+test "nothing is sent for a missing file, a bad name or a bad list" {
+  arguments = each("nothing", "'a b'", "in/a.txt --only 3")
+  with_files(() => {
+    expect run_command("{arguments} {small_layout}").exit_code == 1
+    expect arrived().is_empty()
+  })
+}
