@@ -3,6 +3,7 @@
 import error
 import net
 import queue
+import sockets { Datagrams }
 import tasks
 import server/rules
 import /share/manifest { GridNumber, Manifest }
@@ -12,24 +13,49 @@ import ./spool { Spool }
 import ./state { database, Progress, Transfer }
 
 const max_waiting_packets = 16_384
+const socket_buffer_size = 32 << 20
+
+// Keeps a flood of bad packets from flooding the log too.
+type Warnings { last: MonotonicTime? = none }
+
+fn Warnings.log(edit self, line: LogLine) {
+  now = Clock.monotonic()
+  if @last is some(last) and now - last < 1m { return }
+  @last = now
+  Log.line("{line} (logged at most once a minute)")
+}
 
 // Returns when it's canceled, or if the socket fails.
 pub fn run(socket: net.Socket, data: Path) {
+  // Nothing can slow the sender down, so a burst has to wait here. The system may allow less.
+  if Datagrams.set_option(socket, :receive_buffer, :number(socket_buffer_size)) is :failed(_) {
+    Log.line("couldn't enlarge the outside socket's buffer, so more packets may be lost")
+  }
+
   queue.Queue<Packet>.new(max_waiting_packets).with_handle(waiting => {
     tasks.cancel_when(
-      () => while next_packet(socket) is some(packet) and queue.put(waiting, packet) {},
-      () => while queue.pop_many(waiting, max_waiting_packets) is :ok(batch) {
-        save_batch(data, batch)
+      () => {
+        var warnings = Warnings {}
+        while next_packet(socket, edit warnings) is some(packet) and queue.put(waiting, packet) {}
+      },
+      () => {
+        var warnings = Warnings {}
+        while queue.pop_many(waiting, max_waiting_packets) is :ok(batch) {
+          save_batch(data, batch, edit warnings)
+        }
       },
     )
   })
 }
 
-fn next_packet(socket: net.Socket) -> Packet? {
+fn next_packet(socket: net.Socket, edit warnings: Warnings) -> Packet? {
   loop {
     var datagram = List<u8>()
     match Udp.receive(socket, edit datagram, packet.max_datagram_size) {
-      :ok(_, _) => if packet.decode(datagram) is some(decoded) { return decoded }
+      :ok(_, _) => {
+        if packet.decode(datagram) is some(decoded) { return decoded }
+        warnings.log("ignored a datagram that's damaged, or isn't a packet")
+      }
       :refused | :timed_out => {}
       :closed | :canceled | :malformed => return none
     }
@@ -37,11 +63,13 @@ fn next_packet(socket: net.Socket) -> Packet? {
 }
 
 // Packets that can't be saved are as good as lost on the link, and will be on the operator's list.
-fn save_batch(data: Path, batch: [Packet]) {
+fn save_batch(data: Path, batch: [Packet], edit warnings: Warnings) {
   for manifest, packets in batch.group_by(packet => packet.manifest) {
-    save_packets(data, manifest, packets) catch e {
-      Log.line("dropped {packets.size} packets of {manifest.id()}: {e}")
+    tasks.isolated(() => save_packets(data, manifest, packets)) catch e {
+      warnings.log("dropped packets of {manifest.id()} {manifest.name}: {e}")
     }
+
+    if not tasks.yield_now() { return }
   }
 }
 

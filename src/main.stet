@@ -2,9 +2,11 @@
 //
 // Receives files across a one-way link. README.md has the protocols.
 
+import addr
 import cli
 import io
 import net
+import sockets { Datagrams }
 import system
 import tasks
 import server/config
@@ -18,6 +20,7 @@ import ./state { database }
 
 // Nothing is ever sent toward the outside sender: the program only listens and receives on UDP.
 claim never uses Udp except [Udp.listen, Udp.receive]
+claim never uses Datagrams except [Datagrams.set_option]
 
 data Options is cli.Cli {
   outside: net.Address,  // where the sender's packets arrive, by UDP
@@ -30,6 +33,13 @@ data Options is cli.Cli {
 fn main() {
   system.private_file_modes()
   options = cli.read<Options>("oneway")
+  if is_every_address(options.inside.host) {
+    fail cli.invalid(
+      "oneway",
+      "--inside has to name one address, so that the outside gets no reply",
+    )
+  }
+
   tokens = config.tokens_from_env("TOKENS")
   data: Path = options.data?.path() else "data"
   with saved_state.Store = database.open_in("{data}/store") {
@@ -38,6 +48,10 @@ fn main() {
     socket = net.listen_udp(options.outside.host, options.outside.port)
     database.upkeep().run(() => serve(socket, options.inside, data, tokens))
   }
+}
+
+fn is_every_address(host: Str) -> Bool {
+  host.is_empty() or addr.parse(host)?.unmapped().scope() == :unspecified
 }
 
 fn serve(outside: net.Socket, inside: net.Address, data: Path, tokens: config.Tokens) {

@@ -3,8 +3,8 @@ import codec
 import sha256
 import tasks
 import server/scenarios {
-  checkpoint, close, count_files_containing, write_file, power_loss, read_file, wait, send_sigterm,
-  set_disk_fault, start, udp_connect_to, write_bytes,
+  checkpoint, close, run_command, server_log, count_files_containing, write_file, power_loss,
+  read_file, wait, send_sigterm, set_disk_fault, start, udp_connect_to, write_bytes,
 }
 import /share/cutting
 import /share/manifest { Manifest }
@@ -145,7 +145,7 @@ test "losses are rebuilt as far as the parity allows" {
   })
 }
 
-test "a datagram that's damaged, or isn't a packet, is ignored" {
+test "a datagram that's damaged, or isn't a packet, is ignored, with one warning" {
   var damaged = one_grid().datagrams()[0]
   damaged[damaged.size - 5] ^= 1
   with_server(() => {
@@ -154,6 +154,7 @@ test "a datagram that's damaged, or isn't a packet, is ignored" {
     }
 
     expect ask("list") == "ok 0"
+    expect server_log(0).count(line => line.contains("ignored a datagram")) == 1
   })
 }
 
@@ -376,5 +377,13 @@ test "two senders and an operator can act at once" {
 
     wait(5s)
     for file in files { expect file.released() == file.contents }
+  })
+}
+
+test "the operator's port can't be opened on every address" {
+  inside = each(":8090", "0.0.0.0:8090", "[::]:8090", "[::ffff:0.0.0.0]:8090")
+  scenarios.run(main, autostart: false, settings: ["TOKENS=ann:{token}"], () => {
+    result = run_command("--outside 127.0.0.1:7000 --inside '{inside}'")
+    expect result.exit_code == 2 and result.stderr.contains("has to name one address")
   })
 }

@@ -1,0 +1,36 @@
+#!/bin/bash
+# Sends the largest file through the built programs, and resends what's listed until it's released.
+# Run it in an empty folder with 14 GB free: largest.sh SERVER SENDER [MEGABITS_A_SECOND]
+set -e
+server=$1 sender=$2 rate=${3:-800}
+outside=127.0.0.1:17000 inside_port=17001 token=0123456789abcdef
+
+ask() {
+  exec 3<> "/dev/tcp/127.0.0.1/$inside_port"
+  printf 'auth %s\n%s\n' "$token" "$1" >&3
+  read -r _ <&3
+  while read -r line <&3 && [[ $line != ok* ]]; do
+    [[ $line != error* ]]
+    echo "$line"
+  done
+}
+
+head -c 4G /dev/urandom > big.iso
+TOKENS=ann:$token "$server" --outside $outside --inside 127.0.0.1:$inside_port &
+pid=$!
+trap 'kill $pid' EXIT
+sleep 1
+
+SECONDS=0
+id=$("$sender" big.iso --to $outside --rate "$rate" | cut -d ' ' -f 1)
+for _ in $(seq 100); do
+  sleep 2
+  status=$(ask list)
+  echo "$SECONDS s: $status"
+  [[ $status != *released* ]] || break
+  listed=$(ask "missing $id" | sed -n 1,1000p)
+  [ -z "$listed" ] || "$sender" big.iso --to $outside --rate "$rate" --only "$listed"
+done
+
+cmp big.iso data/released/*/big.iso
+grep VmHWM "/proc/$pid/status"
