@@ -92,9 +92,21 @@ pub fn Manifest.has(self, grid: GridNumber, part: Part) -> Bool {
 
 // Returns the cells that have a piece, in the file's order.
 pub fn Manifest.cells(self, grid: GridNumber) -> List<Cell> {
+  claim every cell: Cell { result.has(cell) == @has(grid, :piece(cell)) }
+
   var cells = List<Cell>()
   for row in 0..@rows {
+    invariant every cell: Cell {
+      cells.has(cell) == (cell.row < row and @has(grid, :piece(cell)))
+    }
+
     for column in 0..@columns {
+      invariant every cell: Cell {
+        cells.has(cell)
+          == ((cell.row < row or (cell.row == row and cell.column < column))
+            and @has(grid, :piece(cell)))
+      }
+
       if @has(grid, :piece(Cell { row, column })) { cells.push(Cell { row, column }) }
     }
   }
@@ -104,8 +116,17 @@ pub fn Manifest.cells(self, grid: GridNumber) -> List<Cell> {
 
 // Returns the lines that have parity.
 pub fn Manifest.lines(self, grid: GridNumber) -> List<Line> {
+  claim every line: Line { result.has(line) == @has(grid, :parity(line)) }
+
   rows = List.filled_by(@rows, row => Line.row(row))
   columns = List.filled_by(@columns, column => Line.column(column))
+  prove every line: Line {
+    match line {
+      :row(row) => row >= @rows or rows[row] == line
+      :column(column) => column >= @columns or columns[column] == line
+    }
+  }
+
   (rows + columns).filter(line => @has(grid, :parity(line)))
 }
 

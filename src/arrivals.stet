@@ -1,6 +1,6 @@
 // Which of one grid's packets are on disk, in the compact form that's saved.
 import server/store
-import /share/grid { Part, max_side }
+import /share/grid { Cell, Line, Part, max_side }
 import /share/manifest { GridNumber, Manifest }
 import ./losses { Losses }
 
@@ -37,6 +37,14 @@ pub fn Arrivals.add(edit self, part: Part) {
 pub fn Arrivals.piece_count(self) -> Int { @pieces.sum(word => Int(word.count_ones())) }
 
 pub fn Arrivals.losses(self, manifest: Manifest, grid: GridNumber) -> Losses {
+  claim every cell: Cell {
+    result.lost.has(cell) == (manifest.has(grid, :piece(cell)) and not @has(:piece(cell)))
+  }
+
+  claim every line: Line {
+    result.parity.has(line) == (manifest.has(grid, :parity(line)) and @has(:parity(line)))
+  }
+
   Losses {
     lost: Set.of(manifest.cells(grid).filter(cell => not @has(:piece(cell)))),
     parity: manifest.lines(grid).filter(line => @has(:parity(line))),

@@ -17,11 +17,6 @@ fn drawn(picture: [Str]) -> Losses {
   losses
 }
 
-fn left_after_repair(take losses: Losses) -> Set<Cell> {
-  _ = losses.repair()
-  losses.lost
-}
-
 // A model of the spec's words: parity restores one loss in its line.
 fn left_in_model(losses: Losses) -> Set<Cell> {
   for line in losses.parity.reversed() {
