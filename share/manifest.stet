@@ -96,10 +96,6 @@ pub fn Manifest.cells(self, grid: GridNumber) -> List<Cell> {
 
   var cells = List<Cell>()
   for row in 0..@rows {
-    invariant every cell: Cell {
-      cells.has(cell) == (cell.row < row and @has(grid, :piece(cell)))
-    }
-
     for column in 0..@columns {
       invariant every cell: Cell {
         cells.has(cell)

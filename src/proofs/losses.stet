@@ -77,6 +77,8 @@ proof fn nothing_is_stuck(parity: [Line], links: [Cell], cells: [Cell], barred: 
       }
 
       prove is_blocked(parity, cells, last, end)
+
+      // That group's cells are stuck but for `end`, and there are some, which can't be.
       prove not side.is_empty()
       nothing_is_stuck(parity, earlier, side, end)
     } else {
@@ -127,11 +129,6 @@ proof fn chains_join(
   require not head.has(link), not tail.has(link)
   require every line: Line { link.is_on(line) == (line == near or line == far) }
   claim is_chain(parity, head + [link] + tail, from, to)
-
-  whole = head + [link] + tail
-  prove every cell: Cell {
-    whole.has(cell) == (head.has(cell) or cell == link or tail.has(cell))
-  }
 }
 
 proof fn a_group_has_chains(parity: [Line], links: [Cell], from: Line, to: Line) {
@@ -153,11 +150,9 @@ proof fn a_group_has_chains(parity: [Line], links: [Cell], from: Line, to: Line)
       a_group_has_chains(parity, earlier, from, near)
       a_group_has_chains(parity, earlier, far, to)
       links_join_their_lines(parity, earlier)
-      prove not earlier.has(last)
       head = chain(parity, earlier, from, near)
       tail = chain(parity, earlier, far, to)
       chains_join(parity, head, last, tail, from, near, far, to)
-      prove chain(parity, links, from, to) == head + [last] + tail
     }
   }
 }
