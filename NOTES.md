@@ -12,3 +12,16 @@
 4. No piece on the list could be left out.
 5. A file is released only after its checksum matches, and never in part.
 6. A piece that the operator has been told is here stays here, even through a crash or a power cut.
+
+## Other rules
+- The list has only pieces of the file, and never parity. That makes it no longer, and the sender needs only the file.
+- The list is for the packets that have been saved so far, so ask for it once the sender has finished. It's empty while a file is being checked.
+- A file of which no packet arrived isn't known at all, so the operator has to know what to expect.
+- The same file with another name or layout is another transfer.
+- The first copy of a packet is kept. One that's damaged or malformed counts as lost, and so does one that comes when the disk or the server can't take it, or isn't yet saved at a shutdown. The log reports damaged packets at most once a minute, and likewise those that it couldn't save.
+- At most 100 transfers are unfinished. Packets of further ones are dropped until one is released or forgotten. None expires by itself.
+- The 10,000 released transfers that began last are remembered, and their packets are ignored. To have such a file released again, forget it first.
+- A transfer can't be forgotten while it's being checked. A forgotten one's pieces leave the disk at the next sweep, which runs every 10 seconds.
+- A release needs room for a second copy of the file. If the disk fails, it's tried again until it works. After a crash, the same file may be put in place twice.
+- The server never removes a released file.
+- `--inside` can't be a wildcard address, since the outside could then get replies. What the machine itself sends, such as ARP or ICMP, is up to its firewall and the link.

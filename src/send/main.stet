@@ -22,9 +22,9 @@ data Options {
   to: settings.Peer,             // the server's outside port
   only: Text?,                   // the pieces to resend, with the same layout as the first time
   piece_size: PieceSize = 1200,  // the bytes of the file in each packet
-  rows: Side = 16,
-  columns: Side = 16,
-  rate: Rate = 100,  // the most megabits to send each second
+  rows: Side = 16,               // the rows in each grid
+  columns: Side = 16,            // the columns in each grid
+  rate: Rate = 100,              // the most megabits to send each second
 }
 
 Options is cli.Cli { file as "FILE" }
