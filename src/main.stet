@@ -20,7 +20,7 @@ import ./state { database }
 
 // Nothing is ever sent toward the outside sender: the program only listens and receives on UDP.
 claim never uses Udp except [Udp.listen, Udp.receive]
-claim never uses Datagrams except [Datagrams.set_option]
+claim never uses Datagrams except [Datagrams.set_option, Datagrams.local_address]
 
 data Options is cli.Cli {
   outside: net.Address,  // where the sender's packets arrive, by UDP
@@ -33,7 +33,7 @@ data Options is cli.Cli {
 fn main() {
   system.private_file_modes()
   options = cli.read<Options>("oneway")
-  if is_every_address(options.inside.host) {
+  if is_every_address(options.inside) {
     fail cli.invalid(
       "oneway",
       "--inside has to name one address, so that the outside gets no reply",
@@ -50,8 +50,16 @@ fn main() {
   }
 }
 
-fn is_every_address(host: Str) -> Bool {
-  host.is_empty() or addr.parse(host)?.unmapped().scope() == :unspecified
+fn is_every_address(inside: net.Address) -> Bool {
+  address = addr.parse(inside.host) else bound_address(inside)
+  inside.host.is_empty() or address?.unmapped().scope() == :unspecified
+}
+
+// Asks the system what a name stands for, since even "0" can mean every address. It opens a UDP
+// socket for that, which unlike a TCP one can't answer anybody.
+fn bound_address(name: net.Address) -> addr.Addr? {
+  :ok(socket) = Udp.listen(name.host, name.port) else return none
+  Datagrams.local_address(socket)?.endpoint()?.address
 }
 
 fn serve(outside: net.Socket, inside: net.Address, data: Path, tokens: config.Tokens) {

@@ -116,6 +116,15 @@ def send(datagrams):
         ask("forget " + wait_for(marker, "pieces=1/2").split()[0])
 
 
+# Only the real system knows that the name "0" stands for every address.
+refused = subprocess.run(
+    [os.environ["PROGRAM"], "--outside", "%s:%d" % OUTSIDE, "--inside", "0:%d" % INSIDE[1]],
+    env={**os.environ, "TOKENS": "ann:" + TOKEN},
+    stderr=subprocess.PIPE,
+    timeout=60,
+)
+assert refused.returncode == 2 and b"has to name one address" in refused.stderr, refused
+
 server = start()
 try:
     # A fifth of the packets are lost, the rest are shuffled, and the server is killed afterward.
