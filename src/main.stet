@@ -22,6 +22,36 @@ import ./state { database }
 claim never uses Udp except [Udp.listen, Udp.receive]
 claim never uses Datagrams except [Datagrams.set_option, Datagrams.local_address]
 
+// Apart from the store, these are all the ways in which the server changes the disk.
+claim never uses files except [
+  files.read,
+  saved_state.Database.open_in,
+  saved_state.Database.attend,
+  saved_state.Store,
+  system.private_file_modes,
+  io.make_folders,
+  io.open_to_write,
+  io.create_new,
+  io.File.write_at,
+  io.File.write_at_yielding,
+  io.File.resize,
+  io.File.sync,
+  io.File.close,
+  io.remove,
+  io.rename,
+]
+
+// It writes and removes only spools and staged copies. So a file gets into the released folder only
+// by the move that checks it, and is never changed or removed there.
+claim never uses io.rename except [release.move_if_whole]
+claim never uses io.create_new except [release.copy_start]
+claim before io.open_to_write(path, _, _) { spool.path returned path }
+claim before io.create_new(path, _) { release.staged_path returned path }
+
+claim before io.remove(path, _) {
+  spool.path returned path or release.staged_path returned path
+}
+
 data Options is cli.Cli {
   outside: net.Address,  // where the sender's packets arrive, by UDP
   inside: net.Address,   // where operators connect, by TCP
