@@ -6,6 +6,7 @@ import queue
 import sockets { Datagrams }
 import tasks
 import server/rules
+import /share/grid { Part }
 import /share/manifest { GridNumber, Manifest }
 import /share/packet { Packet }
 import ./arrivals { Arrivals }
@@ -74,6 +75,15 @@ fn save_batch(data: Path, batch: [Packet], edit warnings: Warnings) {
 }
 
 fn save_packets(data: Path, manifest: Manifest, packets: [Packet]) {
+  // Packets go only into their own transfer's spool, and only while that's receiving.
+  claim before spool.open(_, name, layout) {
+    last find_or_begin returned found
+      and found.manifest == manifest
+      and found.phase == :receiving
+      and name == found.spool_name
+      and layout == manifest
+  }
+
   id = manifest.id()
   transfer = find_or_begin(manifest)
 
@@ -112,6 +122,27 @@ fn find_or_begin(manifest: Manifest) -> Transfer {
 
 // The first copy of a packet is the one that's kept.
 fn write_new(spool: Spool, packets: [Packet], edit arrivals: Arrivals) {
+  // Nothing that's here is written again, whether it came in this batch or an earlier one.
+  claim before Spool.write(_, _, part, _) {
+    not (old arrivals).has(part) and Spool.write(part: part) never called
+  }
+
+  // What's written is a packet's payload, in that packet's place.
+  claim before Spool.write(_, grid, part, bytes) {
+    any packet in packets {
+      packet.grid == grid and packet.part == part and packet.payload == bytes
+    }
+  }
+
+  // A part counts as here just if it was already, or has now been written. No packet is skipped.
+  claim every part: Part {
+    arrivals.has(part) == ((old arrivals).has(part) or Spool.write(part: part) returned _)
+  }
+
+  claim if succeeds {
+    every packet in packets { arrivals.has(packet.part) }
+  }
+
   for packet in packets {
     if not arrivals.has(packet.part) {
       spool.write(packet.grid, packet.part, packet.payload)

@@ -169,6 +169,52 @@ test "a packet counts once, however often it comes, and survives a power cut" {
   })
 }
 
+test "the first copy of a piece or of parity is kept, even through a restart" {
+  file = one_grid()
+  forgery = Sample { ..file, contents: "ABCDEFGHIJKLMNOPq" }
+  restarts = each(false, true)
+  with_server(() => {
+    // Pieces 0, 1, 3 and 4 can only be finished from the parity that comes now.
+    file.send_all_but([0, 1, 3, 4])
+    if restarts { start([]) }
+    forgery.send_all_but([0, 1, 3, 4])
+    file.resend([4])
+    expect file.status() == "released pieces=9/9 rebuilt=3 rejected=0"
+    expect file.released() == file.contents
+  })
+}
+
+test "a piece that was rebuilt isn't replaced by a late copy" {
+  file = one_grid()
+  with_server(() => {
+    file.send_all_but([0, 1, 3, 4, 8])
+    Sample { ..file, contents: "abcdefghijklmnopX" }.resend([8])
+    file.resend([4])
+    expect file.status() == "released pieces=9/9 rebuilt=4 rejected=0"
+  })
+}
+
+// A birthday search found these names in a few minutes, so a sender could too.
+test "a file whose id is taken by another is ignored, until that one is forgotten" {
+  first = sample("mnopqrstuvwxyzabc", "u5DFe1qDcM")
+  second = sample("efghijklmnopqrstu", "8ZmwtNGlgB")
+  expect first.id() == second.id()
+  with_server(() => {
+    first.resend([0])
+    second.send_all_but([])
+    expect first.status() == "receiving pieces=1/9 rebuilt=0 rejected=0"
+    expect second.status() == "unknown"
+
+    first.resend(first.missing())
+    second.send_all_but([])
+    expect first.released() == first.contents and second.released() is none
+
+    expect ask("forget {first.id()}") == "ok"
+    second.send_all_but([])
+    expect second.released() == second.contents
+  })
+}
+
 test "a packet that can't be saved counts as lost" {
   file = one_grid()
   with_server(() => {
