@@ -116,8 +116,11 @@ pub fn State.settle(edit self, edit tx: Tx, id: Str, verdict: Verdict) {
   var transfer = @transfers.get(id) else panic("a transfer is kept while it's being checked")
   match verdict {
     :released => {
-      @keep_newest_released(max_released - 1)
+      // It competes with the others for a place. If it's the one to lose, it's put back below,
+      // since its own late packets are the likeliest to come.
       transfer.phase = :released
+      @transfers.put(id, transfer)
+      @keep_newest_released(max_released)
       tx.log_after_commit("released {id} {transfer.manifest.name}")
     }
 

@@ -19,3 +19,54 @@ test "the oldest released transfers are forgotten, and never an unfinished one" 
   expect state.transfers.all().keys() == ["a", "b", "d", "e"]
   expect state.forget("d") == :busy
 }
+
+fn one_piece(name: Str) -> Manifest {
+  Manifest { checksum: [0; 32], size: 1, piece_size: 1, rows: 1, columns: 1, name }
+}
+
+fn State.put_transfer(edit self, id: Str, began_second: Int, phase: Phase) {
+  began = Moment.from_seconds(began_second)
+  @transfers.put(id, Transfer { manifest: one_piece("a"), spool_name: id, began, phase, held: 1 })
+}
+
+fn State.release(edit self, id: Str, began_second: Int) {
+  var tx = saved_state.fake_tx("", Moment.from_seconds(20_000))
+  @put_transfer(id, began_second, :checking)
+  @settle(edit tx, id, :released)
+}
+
+// Each id is the second at which its transfer began. The number is NOTES.md's, and not the code's.
+fn with_10_000_released() -> State {
+  var state = State {}
+  for second in 1..10_000 { state.put_transfer("{second}", second, :released) }
+  state.release("10000", 10_000)
+  state
+}
+
+test "10,000 released transfers are remembered, and the next one displaces the oldest" {
+  var state = with_10_000_released()
+  expect state.transfers.size() == 10_000
+  state.release("10001", 10_001)
+  expect state.transfers.size() == 10_000 and not state.transfers.has("1")
+  expect state.transfers.get(each("2", "10001"))?.phase == :released
+}
+
+test "a transfer that began before all of those displaces none, and is remembered until the next" {
+  var state = with_10_000_released()
+  state.release("0", 0)
+  expect state.transfers.has("0") and state.transfers.has("1")
+  state.release("10001", 10_001)
+  expect state.transfers.size() == 10_000 and state.transfers.has("2")
+}
+
+test "100 transfers may be unfinished, however many are released" {
+  var state = State {}, tx = saved_state.fake_tx("", Moment.from_seconds(1))
+  state.release("done", 0)
+  state.put_transfer("checking", 0, :checking)
+  for number in 2..=100 {
+    expect state.begin(edit tx, one_piece("{number}")) is not none
+  }
+
+  expect state.begin(edit tx, one_piece("101")) is none
+  expect state.begin(edit tx, one_piece("100")) is not none
+}
