@@ -34,6 +34,16 @@ pub fn Arrivals.add(edit self, part: Part) {
   }
 }
 
+pub fn Arrivals.has_all(self, other: Arrivals) -> Bool {
+  claim if result {
+    every part: Part { @has(part) or not other.has(part) }
+  }
+
+  (other.row_parity & ~@row_parity) == 0
+    and (other.column_parity & ~@column_parity) == 0
+    and every row in 0..max_side { (other.pieces[row] & ~@pieces[row]) == 0 }
+}
+
 pub fn Arrivals.piece_count(self) -> Int { @pieces.sum(word => Int(word.count_ones())) }
 
 pub fn Arrivals.losses(self, manifest: Manifest, grid: GridNumber) -> Losses {

@@ -1,11 +1,13 @@
 // The outside port. One task only receives, so that the socket is emptied while the disk is busy.
 // Another takes all that has arrived as a batch, writes it, repairs what it can, and saves that.
 import error
+import io
 import net
 import queue
 import sockets { Datagrams }
 import tasks
 import server/rules
+import server/saved_state
 import /share/grid { Part }
 import /share/manifest { GridNumber, Manifest }
 import /share/packet { Packet }
@@ -82,6 +84,11 @@ fn save_packets(data: Path, manifest: Manifest, packets: [Packet]) {
       and found.phase == :receiving
       and name == found.spool_name
       and layout == manifest
+  }
+
+  // Nothing is recorded as here until all that was written has been synced.
+  claim before saved_state.Database.change(_, _, _) {
+    io.File.write_at never failed and after io.File.write_at returned _ { io.File.sync returned _ }
   }
 
   id = manifest.id()

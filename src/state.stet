@@ -56,6 +56,49 @@ pub State is saved_state.Stored {
     })
 
     tx.guard_rule("a transfer is receiving for just as long as it lacks a piece", counts_match)
+
+    is_same_file = after.transfers.all_changes(before.transfers, (_, was, now) => {
+      was is not some(old_row) or now is not some(row) or row.manifest == old_row.manifest
+    })
+
+    kept_same_file = tx.keeps_rule("a transfer's manifest never changes", is_same_file)
+    proved require kept_same_file
+
+    is_in_order = after.transfers.all_changes(before.transfers, (_, was, now) => {
+      may_follow(was?.phase, now?.phase)
+    })
+
+    kept_in_order = tx.keeps_rule("a transfer is checked before it's released", is_in_order)
+    proved require kept_in_order
+
+    has_same_spool = after.transfers.all_changes(before.transfers, (id, was, now) => {
+      was is not some(old_row)
+        or now is not some(row)
+        or row.spool_name == old_row.spool_name
+        or (old_row.phase == :receiving and before.grids.count_under(id) == 0)
+    })
+
+    kept_same_spool = tx.keeps_rule("a spool with saved packets isn't replaced", has_same_spool)
+    proved require kept_same_spool
+
+    loses_nothing = after.grids.all_changes(before.grids, (key, was, now) => match (was, now) {
+      (none, _) => true
+      (some(earlier), some(arrivals)) => arrivals.has_all(earlier)
+      (some(_), none) => after.transfers.get(key.0)?.phase != :receiving
+    })
+
+    tx.guard_rule("a saved packet stays for as long as its transfer is receiving", loses_nothing)
+  }
+}
+
+// A transfer that isn't known has no phase.
+fn may_follow(was: Phase?, now: Phase?) -> Bool {
+  match (was, now) {
+    (none, some(:receiving)) => true
+    (some(:receiving), some(:checking) | none) => true
+    (some(:checking), some(:released) | some(:receiving)) => true
+    (some(:released), none) => true
+    else => was == now
   }
 }
 
@@ -97,6 +140,8 @@ pub fn State.begin(edit self, edit tx: Tx, manifest: Manifest) -> Transfer? {
 pub fn State.record(edit self, edit tx: Tx, id: Str, progress: Progress) {
   // An operator may have forgotten the transfer since the batch began.
   var transfer = @transfers.get(id) else return
+  if transfer.phase != :receiving { panic("only the intake ends a transfer's receiving") }
+
   for grid, arrivals in progress.grids {
     transfer.held += arrivals.piece_count() - @arrivals(id, grid).piece_count()
     @grids.put((id, grid), arrivals)
@@ -114,13 +159,14 @@ pub fn State.record(edit self, edit tx: Tx, id: Str, progress: Progress) {
 
 pub fn State.settle(edit self, edit tx: Tx, id: Str, verdict: Verdict) {
   var transfer = @transfers.get(id) else panic("a transfer is kept while it's being checked")
+  if transfer.phase != :checking { panic("a transfer is settled once for each check") }
+
   match verdict {
     :released => {
-      // It competes with the others for a place. If it's the one to lose, it's put back below,
-      // since its own late packets are the likeliest to come.
+      // One that's too old for a place is kept as an extra, since its late packets may yet come.
+      newer = @transfers.all_by(it => it.released).from(transfer.began).count()
+      @keep_newest_released(if newer < max_released { max_released - 1 } else { max_released })
       transfer.phase = :released
-      @transfers.put(id, transfer)
-      @keep_newest_released(max_released)
       tx.log_after_commit("released {id} {transfer.manifest.name}")
     }
 
@@ -146,7 +192,7 @@ pub fn State.settle(edit self, edit tx: Tx, id: Str, verdict: Verdict) {
 // A released transfer is remembered so that its late packets don't begin it again.
 fn State.keep_newest_released(edit self, count: Size) {
   excess = max(@transfers.all_by(it => it.released).count() - count, 0)
-  _ = @transfers.remove_range_by(it => it.released, :all, excess)
+  for id in @transfers.all_by(it => it.released).limit(excess).keys() { @transfers.remove(id) }
 }
 
 pub type Forgetting = forgotten | unknown | busy

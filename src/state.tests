@@ -1,3 +1,5 @@
+import /share/grid { Cell, Part }
+
 test "the oldest released transfers are forgotten, and never an unfinished one" {
   manifest = Manifest { checksum: [0; 32], size: 1, piece_size: 1, rows: 1, columns: 1, name: "a" }
   var state = State {}
@@ -69,4 +71,45 @@ test "100 transfers may be unfinished, however many are released" {
 
   expect state.begin(edit tx, one_piece("101")) is none
   expect state.begin(edit tx, one_piece("100")) is not none
+}
+
+const first_cell = Part.piece(Cell { row: 0, column: 0 })
+
+// Returns the rule that a change breaks, if it's made to a transfer with one of its two pieces.
+fn broken_by(phase: Phase, change: fn(edit State, edit Transfer)) -> Text {
+  var transfer = Transfer {
+    manifest: Manifest { ..one_piece("a"), size: 2, columns: 2 },
+    spool_name: "one",
+    began: Moment.from_seconds(0),
+    phase,
+    held: if phase == :receiving { 1 } else { 2 },
+  }
+
+  var before = State {}, arrivals = Arrivals()
+  arrivals.add(first_cell)
+  before.transfers.put("a", transfer)
+  if phase == :receiving { before.grids.put(("a", 0), arrivals) }
+
+  var after = copy before, tx = saved_state.fake_tx("", Moment.from_seconds(1))
+  change(edit after, edit transfer)
+  if after.transfers.has("a") { after.transfers.put("a", transfer) }
+  saved_state.run_rules(before, after, edit tx)
+  tx.broken_rule?.text() else "none"
+}
+
+test "the store refuses a change that breaks a rule" {
+  expect broken_by(:receiving, (_, row) => row.rebuilt = 1) == "none"
+  expect broken_by(:receiving, (_, row) => row.held = 2).contains("lacks a piece")
+  expect broken_by(:receiving, (_, row) => row.manifest.checksum[0] = 1).contains("manifest")
+  expect broken_by(:receiving, (_, row) => row.spool_name = "two").contains("spool")
+  expect broken_by(:checking, (_, row) => row.spool_name = "two").contains("spool")
+  expect broken_by(:released, (_, row) => row.phase = :checking).contains("is checked")
+  expect broken_by(:checking, (state, _) => _ = state.transfers.remove("a")).contains("is checked")
+  expect broken_by(:receiving, (_, row) => row = Transfer { ..row, phase: :released, held: 2 })
+    .contains("is checked")
+
+  expect broken_by(:receiving, (state, _) => _ = state.grids.put(("a", 0), Arrivals()))
+    .contains("packet stays")
+  expect broken_by(:receiving, (state, _) => _ = state.grids.remove(("a", 0)))
+    .contains("packet stays")
 }
