@@ -72,7 +72,16 @@ pub fn Manifest.id(self) -> Text { codec.hex(sha256.sha256(@encode())[..8]) }
 // An empty file has one empty piece, so that there's a packet to announce it.
 pub fn Manifest.piece_count(self) -> Int { max(@size.ceil_div(@piece_size), 1) }
 
-pub fn Manifest.grid_count(self) -> Int { @piece_count().ceil_div(@rows * @columns) }
+pub fn Manifest.grid_count(self) -> Int {
+  claim 1 <= result <= max_grids
+  claim every grid: GridNumber {
+    every cell: Cell {
+      if @has(grid, :piece(cell)) { grid < result }
+    }
+  }
+
+  @piece_count().ceil_div(@rows * @columns)
+}
 
 pub fn Manifest.piece_number(self, grid: GridNumber, cell: Cell) -> Int {
   (grid * @rows + cell.row) * @columns + cell.column
@@ -88,6 +97,45 @@ pub fn Manifest.has(self, grid: GridNumber, part: Part) -> Bool {
   first_cell.row < @rows
     and first_cell.column < @columns
     and @piece_number(grid, first_cell) < @piece_count()
+}
+
+// No two pieces share a number, even in different grids.
+pub proof fn numbers_differ(
+  manifest: Manifest,
+  a: GridNumber,
+  in_a: Cell,
+  b: GridNumber,
+  in_b: Cell,
+) {
+  require manifest.has(a, :piece(in_a)), manifest.has(b, :piece(in_b))
+  claim (manifest.piece_number(a, in_a) == manifest.piece_number(b, in_b))
+    == (a == b and in_a == in_b)
+  claim if a < b {
+    manifest.piece_number(a, in_a) < manifest.piece_number(b, in_b)
+  }
+}
+
+// Each of the file's bytes is in a piece of one of its grids.
+pub proof fn no_byte_is_left_out(manifest: Manifest, at: Size) {
+  require at < manifest.size
+  claim any grid: GridNumber {
+    any cell: Cell {
+      grid < manifest.grid_count()
+        and manifest.has(grid, :piece(cell))
+        and 0
+          <= at - manifest.piece_number(grid, cell) * manifest.piece_size
+          < manifest.size_of(grid, :piece(cell))
+    }
+  }
+
+  number = at / manifest.piece_size
+  line = number / manifest.columns
+  prove line / manifest.rows < manifest.grid_count()
+  grid = GridNumber(line / manifest.rows)
+  cell = Cell { row: line % manifest.rows, column: number % manifest.columns }
+  prove manifest.piece_number(grid, cell) == number
+  prove manifest.has(grid, :piece(cell))
+  prove 0 <= at - number * manifest.piece_size < manifest.size_of(grid, :piece(cell))
 }
 
 // Returns the cells that have a piece, in the file's order.

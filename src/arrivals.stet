@@ -1,7 +1,7 @@
 // Which of one grid's packets are on disk, in the compact form that's saved.
 import server/store
 import /share/grid { Cell, Line, Part, max_side }
-import /share/manifest { GridNumber, Manifest }
+import /share/manifest { GridNumber, Manifest, numbers_differ }
 import ./losses { Losses }
 
 pub type Arrivals {
@@ -59,4 +59,39 @@ pub fn Arrivals.losses(self, manifest: Manifest, grid: GridNumber) -> Losses {
     lost: Set.of(manifest.cells(grid).filter(cell => not @has(:piece(cell)))),
     parity: manifest.lines(grid).filter(line => @has(:parity(line))),
   }
+}
+
+// Returns the numbers of the grid's pieces to resend.
+pub fn Arrivals.resend_numbers(self, manifest: Manifest, grid: GridNumber) -> List<Int> {
+  claim every at in 1..result.size { result[at - 1] < result[at] }
+  claim every number in result { 0 <= number < manifest.piece_count() }
+
+  // A piece's number is there just if the piece is in this grid, and on its list.
+  claim every other: GridNumber {
+    every cell: Cell {
+      if manifest.has(other, :piece(cell)) {
+        result.has(manifest.piece_number(other, cell))
+          == (other == grid and @losses(manifest, grid).resend_list().has(cell))
+      }
+    }
+  }
+
+  cells = @losses(manifest, grid).resend_list()
+  prove every other: GridNumber {
+    every cell: Cell {
+      every listed in cells {
+        if manifest.has(other, :piece(cell))
+            and manifest.piece_number(other, cell) == manifest.piece_number(grid, listed) {
+          other == grid and cell == listed
+        }
+      }
+    }
+  } by {
+    numbers_differ(manifest, other, cell, grid, listed)
+  }
+
+  var numbers = cells.map(cell => manifest.piece_number(grid, cell))
+  prove numbers.all_distinct(number => number)
+  numbers.sort()
+  numbers
 }

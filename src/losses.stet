@@ -133,6 +133,7 @@ fn number_of(line: Line) -> Int {
 pub fn Losses.resend_list(self) -> List<Cell> {
   claim never panics
   claim every cell in result { @lost.has(cell) }
+  claim result.all_distinct(cell => cell)
 
   // Repair can't get stuck on any of the pieces that aren't listed.
   claim every choice: Choice {
@@ -160,7 +161,7 @@ pub fn Losses.resend_list(self) -> List<Cell> {
   spec var links = List<Cell>()  // the pieces so far that aren't listed
   for cell in @lost {
     invariant every line: Line { groups[number_of(line)] == group_of(@parity, links, line) }
-    invariant has_no_loop(@parity, links)
+    invariant has_no_loop(@parity, links) and listed.all_distinct(other => other)
     invariant every link in links {
       @lost.has(link) and not _rest.has(link) and not listed.has(link)
     }

@@ -75,7 +75,7 @@ fn missing(edit connection: listener.Connection, id: Str) {
 
   var total = 0
   for grid in 0..transfer.manifest.grid_count() {
-    numbers = state.resend_list(id, transfer.manifest, grid)
+    numbers = state.arrivals(id, grid).resend_numbers(transfer.manifest, grid)
     if not numbers.is_empty() { connection.send("{ranges.format(numbers)}\n") }
     total += numbers.size
     if not tasks.yield_now() { fail listener.EndReason.aborted }

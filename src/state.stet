@@ -110,12 +110,6 @@ pub fn State.arrivals(self, id: Str, grid: GridNumber) -> Arrivals {
   @grids.get((id, grid)) else Arrivals()
 }
 
-// Returns the numbers of the pieces to resend for one grid, in rising order.
-pub fn State.resend_list(self, id: Str, manifest: Manifest, grid: GridNumber) -> List<Int> {
-  cells = @arrivals(id, grid).losses(manifest, grid).resend_list()
-  cells.map(cell => manifest.piece_number(grid, cell))
-}
-
 // A disk may never save what's written to a file whose first sync failed. So until some of a
 // transfer's packets have been saved, each batch starts a new spool.
 pub fn State.needs_spool(self, id: Str) -> Bool {
