@@ -25,9 +25,10 @@ pub spec fn names(list: [u8], number: Int) -> Bool {
 // ## Writing and reading one
 
 // `numbers` is in rising order.
-pub fn format(numbers: [Int]) -> Text {
+pub fn format_line(numbers: [Int]) -> Text {
   proved require every number in numbers { number >= 0 }
   proved require every at in 1..numbers.size { numbers[at - 1] < numbers[at] }
+  claim result.ends_with("\n")
   claim every number: Int { names(result, number) == numbers.has(number) }
   claim every piece_count: Int {
     if every number in numbers { number < piece_count } { is_list(result, piece_count) }
@@ -40,11 +41,12 @@ pub fn format(numbers: [Int]) -> Text {
     first_in(words[at]) == run.first and last_in(words[at]) == run.last
   }
 
-  words.join(" ")
+  proof lists_join(words.join(" "), '\n', [])
+  words.join(" ") + "\n"
 }
 
-expect format([]) == ""
-expect format([0, 2, 3, 5, 6, 7, 9]) == "0 2-3 5-7 9"
+expect format_line([]) == "\n"
+expect format_line([0, 2, 3, 5, 6, 7, 9]) == "0 2-3 5-7 9\n"
 
 fn runs_in(numbers: [Int]) -> List<Range> {
   claim every run in result {

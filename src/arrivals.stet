@@ -61,6 +61,10 @@ pub fn Arrivals.losses(self, manifest: Manifest, grid: GridNumber) -> Losses {
   }
 }
 
+pub spec fn Arrivals.should_resend(self, manifest: Manifest, grid: GridNumber, cell: Cell) -> Bool {
+  @losses(manifest, grid).resend_list().has(cell)
+}
+
 // Returns the numbers of the grid's pieces to resend.
 pub fn Arrivals.resend_numbers(self, manifest: Manifest, grid: GridNumber) -> List<Int> {
   claim every at in 1..result.size { result[at - 1] < result[at] }
@@ -71,7 +75,7 @@ pub fn Arrivals.resend_numbers(self, manifest: Manifest, grid: GridNumber) -> Li
     every cell: Cell {
       if manifest.has(other, :piece(cell)) {
         result.has(manifest.piece_number(other, cell))
-          == (other == grid and @losses(manifest, grid).resend_list().has(cell))
+          == (other == grid and @should_resend(manifest, grid, cell))
       }
     }
   }

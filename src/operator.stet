@@ -7,8 +7,10 @@ import server/auth_throttle
 import server/config
 import server/listener
 import server/rules
+import /share/grid { Cell }
+import /share/manifest { GridNumber, Manifest }
 import /share/ranges
-import ./state { database, Transfer }
+import ./state { database, State, Transfer }
 
 const max_line_size = 1024
 
@@ -67,21 +69,74 @@ fn describe(id: Str, transfer: Transfer) -> Text {
     + " sha256={codec.hex(manifest.checksum)}\n"
 }
 
-// Sends a line for each grid that needs pieces. The whole reply comes from one moment's state.
+// The whole reply comes from one moment's state.
 fn missing(edit connection: listener.Connection, id: Str) {
+  claim before send_list(_, saved, listed_id, manifest) {
+    listed_id == id and saved.transfers.row(id)?.manifest == manifest
+  }
+
   state = database.state()
   transfer = state.transfers.get(id) else return connection.send("error no-such-transfer\n")
   if transfer.phase != :receiving { return connection.send("ok 0\n") }
+  total = send_list(edit connection, state, id, transfer.manifest)
+  connection.send("ok {total}\n")
+}
+
+// Sends a line for each grid that needs pieces, and returns how many it has listed.
+fn send_list(
+  edit connection: listener.Connection,
+  state: State,
+  id: Str,
+  manifest: Manifest,
+) -> Int {
+  // The sender can read each line, and it names only pieces that are on their grid's list.
+  claim before listener.Connection.send(_, line) {
+    line.ends_with("\n")
+      and ranges.is_list(line, manifest.piece_count())
+      and every grid: GridNumber {
+        every cell: Cell {
+          if manifest.has(grid, :piece(cell))
+              and ranges.names(line, manifest.piece_number(grid, cell)) {
+            state.arrivals(id, grid).should_resend(manifest, grid, cell)
+          }
+        }
+      }
+  }
+
+  // Each piece that's on any grid's list is named by a line.
+  claim every grid: GridNumber {
+    every cell: Cell {
+      if succeeds
+          and manifest.has(grid, :piece(cell))
+          and state.arrivals(id, grid).should_resend(manifest, grid, cell) {
+        any listener.Connection.send(_, line) returned _ {
+          ranges.names(line, manifest.piece_number(grid, cell))
+        }
+      }
+    }
+  }
 
   var total = 0
-  for grid in 0..transfer.manifest.grid_count() {
-    numbers = state.arrivals(id, grid).resend_numbers(transfer.manifest, grid)
-    if not numbers.is_empty() { connection.send("{ranges.format(numbers)}\n") }
+  for grid in 0..manifest.grid_count() {
+    invariant every done: GridNumber {
+      every cell: Cell {
+        if done < grid
+            and manifest.has(done, :piece(cell))
+            and state.arrivals(id, done).should_resend(manifest, done, cell) {
+          any listener.Connection.send(_, line) returned _ {
+            ranges.names(line, manifest.piece_number(done, cell))
+          }
+        }
+      }
+    }
+
+    numbers = state.arrivals(id, grid).resend_numbers(manifest, grid)
+    if not numbers.is_empty() { connection.send(ranges.format_line(numbers)) }
     total += numbers.size
     if not tasks.yield_now() { fail listener.EndReason.aborted }
   }
 
-  connection.send("ok {total}\n")
+  total
 }
 
 fn forget(operator: Str, id: Str) -> Str {
