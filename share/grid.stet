@@ -19,6 +19,7 @@ pub fn Cell.is_on(self, line: Line) -> Bool {
 // A short piece counts as if it were padded with zeros.
 pub fn add_to_parity(edit parity: [u8], piece: [u8]) {
   require piece.size <= parity.size
+  claim every at, byte in parity { byte == (old parity)[at] ^ (piece.get(at) else 0) }
 
   for at, byte in piece { parity[at] ^= byte }
 }

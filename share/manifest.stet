@@ -141,10 +141,12 @@ pub proof fn no_byte_is_left_out(manifest: Manifest, at: Size) {
 // Returns the cells that have a piece, in the file's order.
 pub fn Manifest.cells(self, grid: GridNumber) -> List<Cell> {
   claim every cell: Cell { result.has(cell) == @has(grid, :piece(cell)) }
+  claim result.all_distinct(cell => cell)
 
   var cells = List<Cell>()
   for row in 0..@rows {
     for column in 0..@columns {
+      invariant cells.all_distinct(cell => cell)
       invariant every cell: Cell {
         cells.has(cell)
           == ((cell.row < row or (cell.row == row and cell.column < column))
@@ -156,6 +158,16 @@ pub fn Manifest.cells(self, grid: GridNumber) -> List<Cell> {
   }
 
   cells
+}
+
+pub fn Manifest.cells_on(self, grid: GridNumber, line: Line) -> List<Cell> {
+  claim every cell: Cell {
+    result.has(cell) == (@has(grid, :piece(cell)) and cell.is_on(line))
+  }
+
+  claim result.all_distinct(cell => cell)
+
+  @cells(grid).filter(cell => cell.is_on(line))
 }
 
 // Returns the lines that have parity.

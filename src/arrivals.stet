@@ -61,6 +61,23 @@ pub fn Arrivals.losses(self, manifest: Manifest, grid: GridNumber) -> Losses {
   }
 }
 
+pub spec fn Arrivals.lacks(self, manifest: Manifest, grid: GridNumber, cell: Cell) -> Bool {
+  manifest.has(grid, :piece(cell)) and not @has(:piece(cell))
+}
+
+// No line whose parity is here lacks just one piece.
+pub spec fn Arrivals.is_past_repair(self, manifest: Manifest, grid: GridNumber) -> Bool {
+  every cell: Cell {
+    every line: Line {
+      if @lacks(manifest, grid, cell) and cell.is_on(line) and @has(:parity(line)) {
+        any other: Cell {
+          other != cell and other.is_on(line) and @lacks(manifest, grid, other)
+        }
+      }
+    }
+  }
+}
+
 pub spec fn Arrivals.should_resend(self, manifest: Manifest, grid: GridNumber, cell: Cell) -> Bool {
   @losses(manifest, grid).resend_list().has(cell)
 }

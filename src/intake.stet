@@ -8,11 +8,12 @@ import sockets { Datagrams }
 import tasks
 import server/rules
 import server/saved_state
-import /share/grid { Part }
+import /share/grid { Cell, Part }
 import /share/manifest { GridNumber, Manifest }
 import /share/packet { Packet }
+import /share/payloads { is_payload }
 import ./arrivals { Arrivals }
-import ./spool { Spool }
+import ./spool { Spool, reads_are_from }
 import ./state { database, Progress, Transfer }
 
 const max_waiting_packets = 16_384
@@ -105,7 +106,7 @@ fn save_packets(data: Path, manifest: Manifest, packets: [Packet]) {
     var arrivals = before
     write_new(file, grid_packets, edit arrivals)
     if arrivals != before {
-      progress.rebuilt += repair(file, manifest, grid, edit arrivals)
+      progress.rebuilt += repair(file, grid, edit arrivals)
       progress.grids[grid] = arrivals
     }
 
@@ -159,12 +160,50 @@ fn write_new(spool: Spool, packets: [Packet], edit arrivals: Arrivals) {
 }
 
 // Returns how many pieces were rebuilt.
-fn repair(spool: Spool, manifest: Manifest, grid: GridNumber, edit arrivals: Arrivals) -> Size {
-  var losses = arrivals.losses(manifest, grid)
+fn repair(spool: Spool, grid: GridNumber, edit arrivals: Arrivals) -> Size {
+  // It reads only what's here or already rebuilt, and writes over nothing that's here.
+  claim before Spool.read(_, in_grid, part) {
+    in_grid == grid and ((old arrivals).has(part) or Spool.write(part: part) returned _)
+  }
+
+  claim before Spool.write(_, in_grid, part, _) { in_grid == grid and not (old arrivals).has(part) }
+  claim every part: Part {
+    arrivals.has(part) == ((old arrivals).has(part) or Spool.write(part: part) returned _)
+  }
+
+  // What it writes is what was sent, if what it has read is.
+  claim before Spool.write(_, _, part, bytes) {
+    every file: List<u8> {
+      if reads_are_from(spool.manifest, file) {
+        is_payload(spool.manifest, file, grid, part, bytes)
+      }
+    }
+  }
+
+  claim if succeeds { io.File.write_at never failed }
+
+  // Afterward, no row or column can restore anything more.
+  claim if succeeds { arrivals.is_past_repair(spool.manifest, grid) }
+
+  var losses = arrivals.losses(spool.manifest, grid)
   repairs = losses.repair()
-  for each_repair in repairs {
-    spool.rebuild(grid, each_repair)
-    arrivals.add(:piece(each_repair.cell))
+  for done, each_repair in repairs {
+    invariant every part: Part {
+      arrivals.has(part) == ((old arrivals).has(part) or Spool.write(part: part) returned _)
+    }
+
+    invariant every part: Part {
+      arrivals.has(part)
+        == ((old arrivals).has(part) or any at in 0..done { part == :piece(repairs[at].cell) })
+    }
+
+    piece = Part.piece(each_repair.cell)
+    spool.write(grid, piece, spool.rebuild(grid, each_repair))
+    arrivals.add(piece)
+  }
+
+  prove every cell: Cell {
+    arrivals.lacks(spool.manifest, grid, cell) == losses.lost.keys().has(cell)
   }
 
   repairs.size

@@ -4,12 +4,13 @@ import io
 import tasks
 import /share/grid { Part, add_to_parity }
 import /share/manifest { GridNumber, Manifest }
+import /share/payloads { byte_in, is_payload, is_xor_without, one_more_cancels, others_cancel }
 import ./losses { Repair }
 import ./state { database }
 
 pub const sweep_interval = 10s
 
-pub type Spool { file: io.File, manifest: Manifest }
+pub type Spool { file: io.File, pub readonly manifest: Manifest }
 
 pub fn folder(data: Path) -> Path { "{data}/spool" }
 
@@ -47,16 +48,58 @@ fn Spool.read(self, grid: GridNumber, part: Part) -> List<u8> {
     else fail @file.error(:invalid)  // Another program has cut the file short.
 }
 
-pub fn Spool.rebuild(self, grid: GridNumber, repair: Repair) {
-  var bytes = @read(grid, :parity(repair.line))
-  for cell in @manifest.cells(grid) {
-    if cell.is_on(repair.line) and cell != repair.cell {
-      add_to_parity(edit bytes, @read(grid, :piece(cell)))
+// Each part that has been read so far was as the sender of `file` made it.
+pub spec fn reads_are_from(manifest: Manifest, file: [u8]) -> Bool {
+  file.size == manifest.size
+    and every Spool.read(_, grid, part) returned bytes {
+      is_payload(manifest, file, grid, part, bytes)
+    }
+}
+
+// Returns the lost piece.
+pub fn Spool.rebuild(self, grid: GridNumber, repair: Repair) -> List<u8> {
+  proved require @manifest.has(grid, :piece(repair.cell)) and repair.cell.is_on(repair.line)
+
+  // It has the bytes that were sent, if the parity and the line's other pieces do.
+  claim every file: List<u8> {
+    if succeeds and reads_are_from(@manifest, file) {
+      is_payload(@manifest, file, grid, :piece(repair.cell), result)
     }
   }
 
-  piece = Part.piece(repair.cell)
-  @write(grid, piece, bytes[..@manifest.size_of(grid, piece)])
+  cells = @manifest.cells_on(grid, repair.line)
+  others = cells.filter(cell => cell != repair.cell)
+  var bytes = @read(grid, :parity(repair.line))
+  for done, cell in others {
+    invariant bytes.size == @manifest.piece_size
+    invariant every file: List<u8> {
+      if reads_are_from(@manifest, file) {
+        is_xor_without(@manifest, file, grid, cells, others[..done], bytes)
+      }
+    }
+
+    piece = @read(grid, :piece(cell))
+    spec was = bytes
+    add_to_parity(edit bytes, piece)
+    prove every file: List<u8> {
+      if reads_are_from(@manifest, file) {
+        is_xor_without(@manifest, file, grid, cells, others[..done + 1], bytes)
+      }
+    } by {
+      one_more_cancels(@manifest, file, grid, cells, others, done, was, piece, bytes)
+    }
+  }
+
+  prove every file: List<u8> {
+    if reads_are_from(@manifest, file) {
+      every at, byte in bytes { byte == byte_in(@manifest, file, grid, repair.cell, at) }
+    }
+  } by {
+    others_cancel(@manifest, file, grid, cells, repair.cell)
+  }
+
+  bytes.truncate(@manifest.size_of(grid, :piece(repair.cell)))
+  bytes
 }
 
 pub fn Spool.sync(self) { @file.sync() }
