@@ -78,6 +78,8 @@ fn save_batch(data: Path, batch: [Packet], edit warnings: Warnings) {
 }
 
 fn save_packets(data: Path, manifest: Manifest, packets: [Packet]) {
+  require packets.all(packet => packet.manifest == manifest)
+
   // Packets go only into their own transfer's spool, and only while that's receiving.
   claim before spool.open(_, name, layout) {
     last find_or_begin returned found
@@ -102,9 +104,10 @@ fn save_packets(data: Path, manifest: Manifest, packets: [Packet]) {
   file = spool.open(data, transfer.spool_name, manifest)
   var progress = Progress {}
   for grid, grid_packets in packets.group_by(packet => packet.grid) {
+    prove every packet in grid_packets { packets.has(packet) and packet.grid == grid }
     before = database.state().arrivals(id, grid)
     var arrivals = before
-    write_new(file, grid_packets, edit arrivals)
+    write_new(file, grid, grid_packets, edit arrivals)
     if arrivals != before {
       progress.rebuilt += repair(file, grid, edit arrivals)
       progress.grids[grid] = arrivals
@@ -129,16 +132,20 @@ fn find_or_begin(manifest: Manifest) -> Transfer {
 }
 
 // The first copy of a packet is the one that's kept.
-fn write_new(spool: Spool, packets: [Packet], edit arrivals: Arrivals) {
+fn write_new(spool: Spool, grid: GridNumber, packets: [Packet], edit arrivals: Arrivals) {
+  proved require every packet in packets {
+    packet.manifest == spool.manifest and packet.grid == grid
+  }
+
   // Nothing that's here is written again, whether it came in this batch or an earlier one.
   claim before Spool.write(_, _, part, _) {
     not (old arrivals).has(part) and Spool.write(part: part) never called
   }
 
   // What's written is a packet's payload, in that packet's place.
-  claim before Spool.write(_, grid, part, bytes) {
+  claim before Spool.write(_, in_grid, part, bytes) {
     any packet in packets {
-      packet.grid == grid and packet.part == part and packet.payload == bytes
+      packet.grid == in_grid and packet.part == part and packet.payload == bytes
     }
   }
 
@@ -148,12 +155,12 @@ fn write_new(spool: Spool, packets: [Packet], edit arrivals: Arrivals) {
   }
 
   claim if succeeds {
-    every packet in packets { arrivals.has(packet.part) }
+    io.File.write_at never failed and every packet in packets { arrivals.has(packet.part) }
   }
 
   for packet in packets {
     if not arrivals.has(packet.part) {
-      spool.write(packet.grid, packet.part, packet.payload)
+      spool.write(grid, packet.part, packet.payload)
       arrivals.add(packet.part)
     }
   }

@@ -3,7 +3,7 @@
 import io
 import tasks
 import /share/grid { Part, add_to_parity }
-import /share/manifest { GridNumber, Manifest }
+import /share/manifest { GridNumber, Manifest, numbers_differ }
 import /share/payloads { byte_in, is_payload, is_xor_without, one_more_cancels, others_cancel }
 import ./losses { Repair }
 import ./state { database }
@@ -18,6 +18,8 @@ pub fn path(data: Path, name: Str) -> Path { "{folder(data)}/{name}" }
 
 // A new spool is sparse, so it takes up room only as packets arrive.
 pub fn open(data: Path, name: Str, manifest: Manifest) -> Spool {
+  claim if succeeds { result.manifest == manifest }
+
   file = io.open_to_write(path(data, name))
   size = parity_slot(manifest, manifest.grid_count()) * manifest.piece_size
   if file.size() != size { file.resize(size) }
@@ -29,22 +31,66 @@ fn parity_slot(manifest: Manifest, grid: Int) -> Int {
   manifest.piece_count() + grid * (manifest.rows + manifest.columns)
 }
 
-fn Spool.offset(self, grid: GridNumber, part: Part) -> Int {
-  slot = match part {
-    :piece(cell) => @manifest.piece_number(grid, cell)
-    :parity(:row(row)) => parity_slot(@manifest, grid) + row
-    :parity(:column(column)) => parity_slot(@manifest, grid) + @manifest.rows + column
+fn offset(manifest: Manifest, grid: GridNumber, part: Part) -> Int {
+  // A piece is where it belongs in the finished file, and parity is past that file's end.
+  claim match part {
+    :piece(cell) => result == manifest.piece_number(grid, cell) * manifest.piece_size
+    :parity(_) => result >= manifest.size
   }
 
-  slot * @manifest.piece_size
+  slot(manifest, grid, part) * manifest.piece_size
+}
+
+fn slot(manifest: Manifest, grid: GridNumber, part: Part) -> Int {
+  match part {
+    :piece(cell) => manifest.piece_number(grid, cell)
+    :parity(:row(row)) => parity_slot(manifest, grid) + row
+    :parity(:column(column)) => parity_slot(manifest, grid) + manifest.rows + column
+  }
+}
+
+// Writing one packet never spoils another.
+pub proof fn parts_never_overlap(
+  manifest: Manifest,
+  a: GridNumber,
+  in_a: Part,
+  b: GridNumber,
+  in_b: Part,
+) {
+  require manifest.has(a, in_a), manifest.has(b, in_b), a != b or in_a != in_b
+  claim offset(manifest, a, in_a) + manifest.size_of(a, in_a) <= offset(manifest, b, in_b)
+    or offset(manifest, b, in_b) + manifest.size_of(b, in_b) <= offset(manifest, a, in_a)
+
+  if in_a is :piece(cell_a) and in_b is :piece(cell_b) {
+    numbers_differ(manifest, a, cell_a, b, cell_b)
+  }
+
+  prove slot(manifest, a, in_a) != slot(manifest, b, in_b)
 }
 
 pub fn Spool.write(self, grid: GridNumber, part: Part, bytes: [u8]) {
-  @file.write_at(@offset(grid, part), bytes)
+  proved require @manifest.has(grid, part) and bytes.size == @manifest.size_of(grid, part)
+  claim before io.File.write_at(_, at, written) {
+    at == offset(@manifest, grid, part) and written == bytes
+  }
+
+  claim if succeeds {
+    io.File.write_at returned _ and io.File.write_at never failed
+  }
+
+  @file.write_at(offset(@manifest, grid, part), bytes)
 }
 
 fn Spool.read(self, grid: GridNumber, part: Part) -> List<u8> {
-  @file.read_exact(@offset(grid, part), @manifest.size_of(grid, part))
+  claim if succeeds {
+    any io.File.read_exact(_, at, size) returned some(bytes) {
+      at == offset(@manifest, grid, part)
+        and size == @manifest.size_of(grid, part)
+        and bytes == result
+    }
+  }
+
+  @file.read_exact(offset(@manifest, grid, part), @manifest.size_of(grid, part))
     else fail @file.error(:invalid)  // Another program has cut the file short.
 }
 
@@ -61,6 +107,7 @@ pub fn Spool.rebuild(self, grid: GridNumber, repair: Repair) -> List<u8> {
   proved require @manifest.has(grid, :piece(repair.cell)) and repair.cell.is_on(repair.line)
 
   // It has the bytes that were sent, if the parity and the line's other pieces do.
+  claim if succeeds { result.size == @manifest.size_of(grid, :piece(repair.cell)) }
   claim every file: List<u8> {
     if succeeds and reads_are_from(@manifest, file) {
       is_payload(@manifest, file, grid, :piece(repair.cell), result)
