@@ -75,8 +75,8 @@ pub fn Manifest.piece_count(self) -> Int { max(@size.ceil_div(@piece_size), 1) }
 pub fn Manifest.grid_count(self) -> Int {
   claim 1 <= result <= max_grids
   claim every grid: GridNumber {
-    every cell: Cell {
-      if @has(grid, :piece(cell)) { grid < result }
+    every part: Part {
+      if @has(grid, part) { grid < result }
     }
   }
 

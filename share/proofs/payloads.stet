@@ -2,7 +2,7 @@
 part of payloads
 
 // Adding a piece, with its padding, takes a line's XOR one cell further.
-proof fn next_piece(
+pub proof fn next_piece(
   manifest: Manifest,
   file: [u8],
   grid: GridNumber,

@@ -11,8 +11,12 @@ import settings
 import sha256
 import tasks
 import /share/cutting
-import /share/manifest { FileSize, Manifest, PieceSize, Side, fits_in_max_grids, is_file_name }
+import /share/grid { Part }
+import /share/manifest {
+  FileSize, GridNumber, Manifest, PieceSize, Side, fits_in_max_grids, is_file_name,
+}
 import /share/packet { Packet }
+import /share/payloads { is_payload }
 import /share/ranges { Range }
 
 type Rate = Int where 1 <= it <= 100_000
@@ -38,26 +42,81 @@ fn main() -> u8 {
 fn send(options: Options) {
   file = io.open(options.file.path())
   manifest = describe(file, options)
+  :ok(socket) =
+    Udp.connect(options.to.host, options.to.port) else fail error.other("can't reach that address")
+  var link = Link { socket, rate: options.rate, next_turn: Clock.monotonic() }
+  send_packets(edit link, file, manifest, options.only)
+  Console.print("{manifest.id()} {link.sent} packets")
+}
+
+// With no list, that's every piece and all the parity.
+spec fn is_asked_for(only: Text?, manifest: Manifest, grid: GridNumber, part: Part) -> Bool {
+  only is not some(list)
+    or (part is :piece(cell) and ranges.names(list, manifest.piece_number(grid, cell)))
+}
+
+fn send_packets(edit link: Link, file: io.File, manifest: Manifest, only: Text?) {
+  // It sends the packets that were asked for, and no others.
+  claim before Link.send(_, packet) {
+    packet.manifest == manifest and is_asked_for(only, manifest, packet.grid, packet.part)
+  }
+
+  claim every grid: GridNumber {
+    every part: Part {
+      if succeeds and manifest.has(grid, part) and is_asked_for(only, manifest, grid, part) {
+        was_sent(grid, part)
+      }
+    }
+  }
+
+  // Each has the file's bytes, or their parity, if nothing changes the file meanwhile.
+  claim never uses files except [files.read]
+  claim before Link.send(_, packet) {
+    every contents: List<u8> {
+      if io.holds(file.name, contents) and contents.size == manifest.size {
+        is_payload(manifest, contents, packet.grid, packet.part, packet.payload)
+      }
+    }
+  }
+
   var wanted: List<Range>? = none
-  if options.only is some(list) {
+  if only is some(list) {
     wanted = ranges.parse(list, manifest.piece_count())
       else fail error.other("--only takes pieces from 0 to {manifest.piece_count() - 1}")
   }
 
-  :ok(socket) =
-    Udp.connect(options.to.host, options.to.port) else fail error.other("can't reach that address")
-  var link = Link { socket, rate: options.rate, next_turn: Clock.monotonic() }
   grid_size = manifest.rows * manifest.columns * manifest.piece_size
   for grid in 0..manifest.grid_count() {
+    invariant every done: GridNumber {
+      every part: Part {
+        if done < grid and manifest.has(done, part) and is_asked_for(only, manifest, done, part) {
+          was_sent(done, part)
+        }
+      }
+    }
+
     start = grid * grid_size
     bytes = file.read_exact(start, min(grid_size, manifest.size - start))
       else fail error.other("the file changed as it was being sent")
-    for packet in cutting.grid_packets(manifest, grid, bytes) {
-      if wanted is not some(listed) or is_listed(packet, listed) { link.send(packet.encode()) }
+    prove every contents: List<u8> {
+      if io.holds(file.name, contents) and contents.size == manifest.size {
+        cutting.is_cut_from(manifest, contents, grid, bytes)
+      }
+    }
+
+    packets = cutting.grid_packets(manifest, grid, bytes)
+    for at, packet in packets {
+      invariant every earlier in packets[..at] {
+        if is_asked_for(only, manifest, grid, earlier.part) { was_sent(grid, earlier.part) }
+      }
+
+      if wanted is not some(listed) or is_listed(packet, listed) { link.send(packet) }
     }
   }
+}
 
-  Console.print("{manifest.id()} {link.sent} packets")
+spec fn was_sent(grid: GridNumber, part: Part) -> Bool {
+  any Link.send(_, packet) returned _ { packet.grid == grid and packet.part == part }
 }
 
 fn describe(file: io.File, options: Options) -> Manifest {
@@ -80,13 +139,18 @@ fn describe(file: io.File, options: Options) -> Manifest {
 fn is_listed(packet: Packet, listed: [Range]) -> Bool {
   :piece(cell) = packet.part else return false
   number = packet.manifest.piece_number(packet.grid, cell)
-  listed.any(range => range.first <= number <= range.last)
+  listed.any(range => range.has(number))
 }
 
 // The server can't ask a sender to slow down, so the sender keeps its own pace.
 type Link { socket: net.Socket, rate: Rate, next_turn: MonotonicTime, sent: Int = 0 }
 
-fn Link.send(edit self, datagram: [u8]) {
+fn Link.send(edit self, packet: Packet) {
+  claim if succeeds {
+    any Udp.write(_, bytes) returned _ { bytes == packet.encode() }
+  }
+
+  datagram = packet.encode()
   now = Clock.monotonic()
   if @next_turn - now >= 1ms { _ = tasks.sleep(@next_turn - now) }
 

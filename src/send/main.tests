@@ -44,6 +44,14 @@ test "a resend has only the listed pieces" {
   })
 }
 
+test "a resend finds its pieces in later grids, from a list of several lines" {
+  with_files(() => {
+    layout = "--to 127.0.0.1:7000 --piece-size 1 --rows 1 --columns 2"
+    expect run_command("in/a.txt {layout} --only '1\n2-3\n4\n2\n'").exit_code == 0
+    expect arrived().map(part => part.1.utf8_lossy()) == ["b", "c", "d", "e"]
+  })
+}
+
 test "nothing is sent for a missing file, a bad name or a bad list" {
   arguments = each("nothing", "'a b'", "in/a.txt --only 3")
   with_files(() => {
