@@ -357,21 +357,43 @@ test "a full server refuses new transfers, and still finishes the old ones" {
   })
 }
 
+fn Sample.forget_as_it_ends(self, delay: Duration) {
+  _ = tasks.all(
+    () => @resend([6, 7, 8]),
+    () => {
+      _ = tasks.sleep(delay)
+      ask("forget {@id()}")
+    },
+  )
+}
+
+fn Sample.finish_if_forgotten(self) {
+  if @released() is none {
+    @resend([0])
+    @resend(@missing())
+    expect @status() == "released pieces=9/9 rebuilt=0 rejected=0"
+  }
+
+  expect @released() == @contents
+}
+
+// intake.tests tries this race in many more orders, and with the sweep.
 test "a transfer that's forgotten as its packets arrive can still be finished" {
   file = one_grid()
   with_server(() => {
     file.resend([0, 1, 2, 3, 4, 5])
-    simulate(only: [], () => {
-      _ = tasks.all(() => file.resend([6, 7, 8]), () => ask("forget {file.id()}"))
-    })
+    simulate(only: [], () => file.forget_as_it_ends(0s))
+    file.finish_if_forgotten()
+  })
+}
 
-    if file.released() is none {
-      file.resend([0])
-      file.resend(file.missing())
-      expect file.status() == "released pieces=9/9 rebuilt=0 rejected=0"
-    }
-
-    expect file.released() == file.contents
+test "a forget at any time during the last packets leaves no copy but the released one" {
+  file = one_grid()
+  delay = 5ms * each(0..8)
+  with_server(() => {
+    file.resend([0, 1, 2, 3, 4, 5])
+    file.forget_as_it_ends(delay)
+    file.finish_if_forgotten()
     wait(sweep_interval)
     expect count_files_containing("mnopq") == 1
   })

@@ -158,7 +158,7 @@ pub fn keep_sweeping(data: Path) {
   }
 }
 
-fn sweep(data: Path) {
+pub fn sweep(data: Path) {
   // A spool's name is saved before its file is made, so the state has to be read after the folder.
   names = io.list_names(folder(data))
   in_use = database.state().spool_names()
