@@ -3,8 +3,9 @@ import codec
 import sha256
 import tasks
 import server/scenarios {
-  checkpoint, close, run_command, server_log, count_files_containing, write_file, power_loss,
-  read_file, wait, send_sigterm, set_disk_fault, start, udp_connect_to, write_bytes,
+  checkpoint, close, count_writes_containing, run_command, server_log, count_files_containing,
+  write_file, power_loss, read_file, wait, send_sigterm, set_disk_fault, start, udp_connect_to,
+  write_bytes,
 }
 import /share/cutting
 import /share/manifest { Manifest }
@@ -115,6 +116,21 @@ test "a client without a token learns nothing" {
   with_server(() => {
     reply = write_bytes("stranger", "{first_line}\nlist\n", 5s)
     expect reply.bytes() == "error denied\n" and reply.is_closed()
+  })
+}
+
+test "a client without a token can't forget a transfer, and no token is logged or saved" {
+  file = one_grid()
+  wrong = "fedcba9876543210"
+  with_server(() => {
+    since = checkpoint()
+    file.resend([0])
+    reply = write_bytes("stranger", "auth {wrong}\nforget {file.id()}\n", 5s)
+    expect reply.bytes() == "error denied\n"
+    expect ask("forget {file.id()}") == "ok" and since.was_logged(file.id())
+    for secret in [token, wrong] {
+      expect since.places_reached(secret).is_empty() and count_writes_containing(secret) == 0
+    }
   })
 }
 

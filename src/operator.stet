@@ -7,6 +7,7 @@ import server/auth_throttle
 import server/config
 import server/listener
 import server/rules
+import server/saved_state
 import /share/grid { Cell }
 import /share/manifest { GridNumber, Manifest }
 import /share/ranges
@@ -28,6 +29,16 @@ fn parse_command(line: [u8]) -> Command? {
 }
 
 pub fn handle_connection(edit connection: listener.Connection, tokens: config.Tokens) {
+  // Until a client has given a valid token, it's told nothing but that, and can change nothing.
+  claim before listener.Connection.send(_, reply) { reply == "error denied\n" or is_signed_in() }
+  claim before forget(_, _) { is_signed_in() }
+  claim never uses network except [
+    listener.Connection.read_line,
+    listener.Connection.send,
+    auth_throttle.verify_token_text,
+  ]
+  claim never uses saved_state.Database.change except [forget]
+
   name = sign_in(edit connection, tokens) else return connection.send("error denied\n")
   connection.send("ok\n")
 
@@ -44,6 +55,8 @@ pub fn handle_connection(edit connection: listener.Connection, tokens: config.To
     }
   }
 }
+
+spec fn is_signed_in() -> Bool { auth_throttle.verify_token_text returned :valid(_) }
 
 // Returns the operator's name.
 fn sign_in(edit connection: listener.Connection, tokens: config.Tokens) -> Text? {
