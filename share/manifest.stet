@@ -36,7 +36,17 @@ pub fn fits_in_max_grids(size: FileSize, piece_size: PieceSize, rows: Side, colu
   size <= max_grids * rows * columns * piece_size
 }
 
+pub spec fn Manifest.wire_bytes(self) -> List<u8> {
+  @checksum[..]
+    + big_endian_bytes(@size, 8)
+    + big_endian_bytes(@piece_size, 2)
+    + [u8(@rows), u8(@columns), u8(@name.size)]
+    + @name.bytes
+}
+
 pub fn Manifest.encode(self) -> List<u8> {
+  claim result == @wire_bytes()
+
   var bytes = copy @checksum[..]
   bytes.put_be64(u64(@size))
   bytes.put_be16(u16(@piece_size))
@@ -47,6 +57,12 @@ pub fn Manifest.encode(self) -> List<u8> {
 
 // Returns none if a field is outside its limits.
 pub fn Manifest.read(edit input: cursor.Cursor) -> Manifest? {
+  claim every sent: Manifest {
+    if (old input.rest).starts_with(sent.wire_bytes()) {
+      succeeds and result == sent and old input.rest == sent.wire_bytes() + input.rest
+    }
+  }
+
   var checksum = [u8(0); 32]
   checksum.copy_from(input.bytes(32))
   size = try FileSize.of(input.be64())

@@ -16,15 +16,26 @@ pub const max_datagram_size = fixed_fields_size + max_name_size + max_piece_size
 pub data Packet { manifest: Manifest, grid: GridNumber, part: Part, payload: List<u8> }
   where manifest.has(grid, part) and payload.size == manifest.size_of(grid, part)
 
-pub fn Packet.encode(self) -> List<u8> {
-  var bytes = concat([magic, @manifest.encode()])
-  bytes.put_be16(u16(@grid))
-  bytes.extend(match @part {
+spec fn Packet.fields(self) -> List<u8> {
+  @manifest.wire_bytes() + big_endian_bytes(@grid, 2) + place_of(@part) + @payload
+}
+
+fn place_of(part: Part) -> [u8; 2] {
+  match part {
     :piece(cell) => [u8(cell.row), u8(cell.column)]
     :parity(:row(row)) => [u8(row), parity_mark]
     :parity(:column(column)) => [parity_mark, u8(column)]
-  })
+  }
+}
 
+pub fn Packet.encode(self) -> List<u8> {
+  claim result.size >= crc_size and result[..result.size - crc_size] == magic.bytes + @fields()
+  claim result.be32(result.size - crc_size) == crc.crc32(0, result[..result.size - crc_size])
+  claim result.size <= max_datagram_size
+
+  var bytes = concat([magic, @manifest.encode()])
+  bytes.put_be16(u16(@grid))
+  bytes.extend(place_of(@part))
   bytes.extend(@payload)
   bytes.put_be32(crc.crc32(0, bytes))
   bytes
@@ -41,7 +52,14 @@ pub fn decode(datagram: [u8]) -> Packet? {
   read_fields(try body.strip_prefix(magic)) catch cursor.Error(_) { none }
 }
 
+// The server reads each packet as the sender made it.
+pub proof fn reads_back(packet: Packet) { claim decode(packet.encode()) == packet }
+
 fn read_fields(fields: [u8]) -> Packet? {
+  claim every sent: Packet {
+    if fields == sent.fields() { succeeds and result == sent }
+  }
+
   var input = cursor.new(fields)
   manifest = try Manifest.read(edit input)
   grid = try GridNumber.of(input.be16())
