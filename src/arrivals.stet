@@ -2,7 +2,7 @@
 import server/store
 import /share/grid { Cell, Line, Part, max_side }
 import /share/manifest { GridNumber, Manifest, numbers_differ }
-import ./losses { Losses }
+import ./losses { Choice, Losses, is_stuck }
 
 pub type Arrivals {
   pieces: [u32; max_side] = [0; max_side],  // a word for each row, with a bit for each column
@@ -115,4 +115,24 @@ pub fn Arrivals.resend_numbers(self, manifest: Manifest, grid: GridNumber) -> Li
   prove numbers.all_distinct(number => number)
   numbers.sort()
   numbers
+}
+
+// Whatever else has come too, a repaired grid that has had its listed pieces lacks nothing.
+pub proof fn resending_finishes_a_grid(
+  manifest: Manifest,
+  grid: GridNumber,
+  asked: Arrivals,
+  later: Arrivals,
+) {
+  require every part: Part { later.has(part) or not asked.has(part) }
+  require every cell in asked.losses(manifest, grid).resend_list() { later.has(:piece(cell)) }
+  require later.is_past_repair(manifest, grid)
+  claim every cell: Cell { not later.lacks(manifest, grid, cell) }
+
+  losses = asked.losses(manifest, grid)
+  left = Choice { cells: manifest.cells(grid).filter(cell => not later.has(:piece(cell))) }
+  prove every cell: Cell { left.cells.has(cell) == later.lacks(manifest, grid, cell) }
+  prove is_stuck(losses.parity, left.cells)
+  prove every cell in left.cells { losses.lost.has(cell) and not losses.resend_list().has(cell) }
+  prove left.cells.is_empty()
 }
