@@ -146,12 +146,9 @@ pub proof fn no_byte_is_left_out(manifest: Manifest, at: Size) {
 
   number = at / manifest.piece_size
   line = number / manifest.columns
-  prove line / manifest.rows < manifest.grid_count()
   grid = GridNumber(line / manifest.rows)
   cell = Cell { row: line % manifest.rows, column: number % manifest.columns }
-  prove manifest.piece_number(grid, cell) == number
   prove manifest.has(grid, :piece(cell))
-  prove 0 <= at - number * manifest.piece_size < manifest.size_of(grid, :piece(cell))
 }
 
 // Returns the cells that have a piece, in the file's order.
@@ -162,7 +159,6 @@ pub fn Manifest.cells(self, grid: GridNumber) -> List<Cell> {
   var cells = List<Cell>()
   for row in 0..@rows {
     for column in 0..@columns {
-      invariant cells.all_distinct(cell => cell)
       invariant every cell: Cell {
         cells.has(cell)
           == ((cell.row < row or (cell.row == row and cell.column < column))

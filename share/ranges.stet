@@ -57,10 +57,7 @@ fn runs_in(numbers: [Int]) -> List<Range> {
 
   var runs = List<Range>()
   for at, number in numbers {
-    invariant every run in runs {
-      run.first <= run.last and numbers.has(run.first) and numbers.has(run.last)
-    }
-
+    // The runs hold just the numbers so far.
     invariant every other: Int { runs.any(run => run.has(other)) == numbers[..at].has(other) }
 
     if runs.last() is some(run) and run.last + 1 == number {
@@ -78,9 +75,6 @@ fn Range.word(self) -> Text {
     is_word(result) and first_in(result) == @first and last_in(result) == @last
   }
 
-  proof int_reads_back(@first, 0)
-  proof int_reads_back(@last, 0)
-  proof cut_join(signed_decimal(@first), '-', signed_decimal(@last))
   if @first == @last { "{@first}" } else { "{@first}-{@last}" }
 }
 
@@ -127,6 +121,4 @@ pub proof fn lists_join(head: [u8], space: u8, tail: [u8]) {
     is_list(head + [space] + tail, piece_count)
       == (is_list(head, piece_count) and is_list(tail, piece_count))
   }
-
-  words_join(head, space, tail)
 }

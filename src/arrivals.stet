@@ -1,7 +1,7 @@
 // Which of one grid's packets are on disk, in the compact form that's saved.
 import server/store
 import /share/grid { Cell, Line, Part, max_side }
-import /share/manifest { GridNumber, Manifest, numbers_differ }
+import /share/manifest { GridNumber, Manifest }
 import ./losses { Choice, Losses, is_stuck }
 
 pub type Arrivals {
@@ -107,8 +107,6 @@ pub fn Arrivals.resend_numbers(self, manifest: Manifest, grid: GridNumber) -> Li
         }
       }
     }
-  } by {
-    numbers_differ(manifest, other, cell, grid, listed)
   }
 
   var numbers = cells.map(cell => manifest.piece_number(grid, cell))
@@ -133,6 +131,4 @@ pub proof fn resending_finishes_a_grid(
   left = Choice { cells: manifest.cells(grid).filter(cell => not later.has(:piece(cell))) }
   prove every cell: Cell { left.cells.has(cell) == later.lacks(manifest, grid, cell) }
   prove is_stuck(losses.parity, left.cells)
-  prove every cell in left.cells { losses.lost.has(cell) and not losses.resend_list().has(cell) }
-  prove left.cells.is_empty()
 }

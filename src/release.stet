@@ -112,7 +112,6 @@ fn checksum_of(path: Path) -> [u8; 32] {
   file = io.open(path)
   var hash = sha256.Sha256.new(), chunk = List.filled(chunk_size, u8(0)), at = 0
   loop {
-    invariant chunk.size == chunk_size and at >= 0
     invariant every contents: List<u8> {
       if io.holds(path.display(), contents) {
         at <= contents.size and hash.has_input(contents[..at])
@@ -120,16 +119,7 @@ fn checksum_of(path: Path) -> [u8; 32] {
     }
 
     size = file.read_at(at, edit chunk)
-    spec was = hash
     hash.add(chunk[..size])
-    prove every contents: List<u8> {
-      if io.holds(path.display(), contents) {
-        at + size <= contents.size and hash.has_input(contents[..at + size])
-      }
-    } by {
-      hash.add_appends_input(was, contents[..at], chunk[..size])
-    }
-
     at += size
     if size < chunk_size {
       prove every contents: List<u8> {

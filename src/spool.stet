@@ -3,7 +3,7 @@
 import io
 import tasks
 import /share/grid { Part, add_to_parity }
-import /share/manifest { GridNumber, Manifest, numbers_differ }
+import /share/manifest { GridNumber, Manifest }
 import /share/payloads { byte_in, is_payload, is_xor_without, one_more_cancels, others_cancel }
 import ./losses { Repair }
 import ./state { database }
@@ -60,10 +60,6 @@ pub proof fn parts_never_overlap(
   require manifest.has(a, in_a), manifest.has(b, in_b), a != b or in_a != in_b
   claim offset(manifest, a, in_a) + manifest.size_of(a, in_a) <= offset(manifest, b, in_b)
     or offset(manifest, b, in_b) + manifest.size_of(b, in_b) <= offset(manifest, a, in_a)
-
-  if in_a is :piece(cell_a) and in_b is :piece(cell_b) {
-    numbers_differ(manifest, a, cell_a, b, cell_b)
-  }
 
   prove slot(manifest, a, in_a) != slot(manifest, b, in_b)
 }

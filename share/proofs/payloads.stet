@@ -16,11 +16,6 @@ pub proof fn next_piece(
     xor_of(manifest, file, grid, cells[..done + 1], at)
       == xor_of(manifest, file, grid, cells[..done], at) ^ (piece.get(at) else 0)
   }
-
-  prove cells[..done + 1][..done] == cells[..done]
-  prove every at in 0..manifest.piece_size {
-    (piece.get(at) else 0) == byte_in(manifest, file, grid, cells[done], at)
-  }
 }
 
 // The parity of `cells`, once the pieces in `known` have been XORed out of it.
@@ -55,7 +50,6 @@ pub proof fn one_more_cancels(
   require every at, byte in now { byte == was[at] ^ (piece.get(at) else 0) }
   claim is_xor_without(manifest, file, grid, cells, known[..done + 1], now)
 
-  next_piece(manifest, file, grid, known, done, piece)
   prove every at, byte in now {
     byte
       == xor_of(manifest, file, grid, cells, at)

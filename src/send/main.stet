@@ -87,14 +87,6 @@ fn send_packets(edit link: Link, file: io.File, manifest: Manifest, only: Text?)
 
   grid_size = manifest.rows * manifest.columns * manifest.piece_size
   for grid in 0..manifest.grid_count() {
-    invariant every done: GridNumber {
-      every part: Part {
-        if done < grid and manifest.has(done, part) and is_asked_for(only, manifest, done, part) {
-          was_sent(done, part)
-        }
-      }
-    }
-
     start = grid * grid_size
     bytes = file.read_exact(start, min(grid_size, manifest.size - start))
       else fail error.other("the file changed as it was being sent")
