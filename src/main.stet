@@ -41,10 +41,12 @@ claim never uses files except [
   io.rename,
 ]
 
-// It writes and removes only spools and staged copies. So a file gets into the released folder only
-// by the move that checks it, and is never changed or removed there.
+// It writes, moves and removes only spools and staged copies. So a file gets into the released
+// folder only by the move that checks it, and is never changed or removed there.
 claim never uses io.rename except [release.move_if_whole]
 claim never uses io.create_new except [release.copy_start]
+claim never uses release.move_if_whole except [release.release]
+claim before io.rename(from, _, _) { release.staged_path returned from }
 claim before io.open_to_write(path, _, _) { spool.path returned path }
 claim before io.create_new(path, _) { release.staged_path returned path }
 
