@@ -4,6 +4,7 @@
 - **Who may send?** The spec asks for a checksum, and not for a signature. So anyone who can put packets on the link can deliver a file, or spoil one that's on its way. A matching checksum shows that a file is whole, and not who made it.
 - **Is there parity for the parity?** The spec gives a packet for each row and each column, so there's no corner packet.
 - **What if every piece is there and the checksum is wrong?** Nothing shows which piece is bad, so all are dropped, and the operator's list becomes the whole file.
+- **Is an 8-byte id enough?** A sender can find two files of its own that share one in a few minutes. They never mix, but the later one is ignored, and nothing tells the operator.
 
 ## Rules that must always hold
 1. Nothing is ever sent toward the outside sender.
