@@ -471,3 +471,11 @@ test "the operator's port can't be opened on every address" {
     expect result.exit_code == 2 and result.stderr.contains("has to name one address")
   })
 }
+
+test "a name for every address is refused too, even if a UDP socket has that port" {
+  scenarios.run(main, autostart: false, settings: ["TOKENS=ann:{token}"], () => {
+    scenarios.udp_listen_at("another program", 8090)
+    server = scenarios.start_command("--outside 127.0.0.1:7000 --inside 0:8090")
+    expect server.wait_for_exit(5s) == 2 and server.stderr().contains("has to name one address")
+  })
+}
