@@ -22,6 +22,10 @@ import ./state { database }
 claim never uses Udp except [Udp.listen, Udp.receive]
 claim never uses Datagrams except [Datagrams.set_option, Datagrams.local_address]
 
+// Replies come only from the operator's port, and that's open on just one address.
+claim never uses Net.listen except [listener.serve]
+claim before listener.serve(host, _, _, _, _, _, _) { is_one_address(host) }
+
 // Apart from the store, these are all the ways in which the server changes the disk.
 claim never uses files except [
   files.read,
@@ -80,6 +84,12 @@ fn main() {
     socket = net.listen_udp(options.outside.host, options.outside.port)
     database.upkeep().run(() => serve(socket, options.inside, data, tokens))
   }
+}
+
+// Any other name is refused, since the system may take it for every address, as it does "0".
+fn is_one_address(host: Str) -> Bool {
+  address = addr.parse(host) else return host == "localhost"
+  address.unmapped().scope() != :unspecified
 }
 
 fn is_every_address(inside: net.Address) -> Bool {
