@@ -26,4 +26,4 @@
 - A transfer can't be forgotten while it's being checked. A forgotten one's pieces leave the disk at the next sweep, which runs every 10 seconds.
 - A release needs room for a second copy of the file. If the disk fails, it's tried again until it works. After a crash, the same file may be put in place twice.
 - The server never removes a released file.
-- `--inside` can't be a wildcard address, or a name for one such as `0`, since the outside could then get replies. What the machine itself sends, such as ARP or ICMP, is up to its firewall and the link.
+- `--inside` has to be one IP address, or `localhost`. A wildcard or another name, such as `0`, could let the outside get replies. What the machine itself sends, such as ARP or ICMP, is up to its firewall and the link.

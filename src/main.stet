@@ -20,7 +20,7 @@ import ./state { database }
 
 // Nothing is ever sent toward the outside sender: the program only listens and receives on UDP.
 claim never uses Udp except [Udp.listen, Udp.receive]
-claim never uses Datagrams except [Datagrams.set_option, Datagrams.local_address]
+claim never uses Datagrams except [Datagrams.set_option]
 
 // Replies come only from the operator's port, and that's open on just one address.
 claim never uses Net.listen except [listener.serve]
@@ -69,7 +69,7 @@ data Options is cli.Cli {
 fn main() {
   system.private_file_modes()
   options = cli.read<Options>("oneway")
-  if is_every_address(options.inside) {
+  if not is_one_address(options.inside.host) {
     fail cli.invalid(
       "oneway",
       "--inside has to name one address, so that the outside gets no reply",
@@ -86,22 +86,10 @@ fn main() {
   }
 }
 
-// Any other name is refused, since the system may take it for every address, as it does "0".
+// The only name allowed is localhost, since the system may take another, such as "0", for them all.
 fn is_one_address(host: Str) -> Bool {
   address = addr.parse(host) else return host == "localhost"
   address.unmapped().scope() != :unspecified
-}
-
-fn is_every_address(inside: net.Address) -> Bool {
-  address = addr.parse(inside.host) else bound_address(inside)
-  inside.host.is_empty() or address?.unmapped().scope() == :unspecified
-}
-
-// Asks the system what a name stands for, since even "0" can mean every address. It opens a UDP
-// socket for that, which unlike a TCP one can't answer anybody.
-fn bound_address(name: net.Address) -> addr.Addr? {
-  :ok(socket) = Udp.listen(name.host, name.port) else return none
-  Datagrams.local_address(socket)?.endpoint()?.address
 }
 
 fn serve(outside: net.Socket, inside: net.Address, data: Path, tokens: config.Tokens) {

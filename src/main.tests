@@ -5,7 +5,7 @@ import tasks
 import server/scenarios {
   checkpoint, close, count_writes_containing, run_command, server_log, count_files_containing,
   write_file, power_loss, read_file, wait, send_sigterm, set_disk_fault, start, udp_connect_to,
-  write_bytes,
+  write_bytes, start_command, udp_listen_at,
 }
 import /share/cutting
 import /share/manifest { Manifest }
@@ -474,8 +474,18 @@ test "the operator's port can't be opened on every address" {
 
 test "a name for every address is refused too, even if a UDP socket has that port" {
   scenarios.run(main, autostart: false, settings: ["TOKENS=ann:{token}"], () => {
-    scenarios.udp_listen_at("another program", 8090)
-    server = scenarios.start_command("--outside 127.0.0.1:7000 --inside 0:8090")
+    udp_listen_at("another program", 8090)
+    server = start_command("--outside 127.0.0.1:7000 --inside 0:8090")
     expect server.wait_for_exit(5s) == 2 and server.stderr().contains("has to name one address")
+  })
+}
+
+test "the operator's port can be opened on one address, or on localhost" {
+  inside = each("127.0.0.1:8090", "[::1]:8090", "localhost:8090")
+  scenarios.run(main, autostart: false, settings: ["TOKENS=ann:{token}"], () => {
+    server = start_command("--outside 127.0.0.1:7000 --inside '{inside}'")
+    wait(5s)
+    server.signal(:term)
+    expect server.wait_for_exit(5s) == 0 and server.stdout().starts_with("listening on")
   })
 }

@@ -116,7 +116,7 @@ def send(datagrams):
         ask("forget " + wait_for(marker, "pieces=1/2").split()[0])
 
 
-# Only the real system knows that the name "0" stands for every address.
+# To the real system, the name "0" stands for every address.
 refused = subprocess.run(
     [os.environ["PROGRAM"], "--outside", "%s:%d" % OUTSIDE, "--inside", "0:%d" % INSIDE[1]],
     env={**os.environ, "TOKENS": "ann:" + TOKEN},
