@@ -1,4 +1,4 @@
-import server/scenarios { run_command, udp_listen_at, write_bytes }
+import server/scenarios { run_command, start_command, udp_listen_at, wait, write_bytes }
 import /share/grid { Cell, Part }
 
 with scenarios
@@ -57,5 +57,20 @@ test "nothing is sent for a missing file, a bad name or a bad list" {
   with_files(() => {
     expect run_command("{arguments} {small_layout}").exit_code == 1
     expect arrived().is_empty()
+  })
+}
+
+// At this pace, each piece takes 66 ms.
+const slow_layout = "--to 127.0.0.1:7000 --piece-size 8192 --rows 1 --columns 2 --rate 1"
+
+test "a packet is still sent when the network has refused the one before it" {
+  contents = "x".repeat(2 * 8192)
+  scenarios.run(main, autostart: false, files: [("a.txt", contents.bytes)], () => {
+    sender = start_command("a.txt {slow_layout} --only 0-1")
+    wait(30ms)  // Nothing listens yet, so piece 0 is refused.
+    udp_listen_at("server", 7000)
+    expect sender.wait_for_exit(5s) == 0
+    expect packet.decode(write_bytes("server", [], 1s).bytes())?.part
+      == Part.piece(Cell { row: 0, column: 1 })
   })
 }
