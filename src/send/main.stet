@@ -139,7 +139,7 @@ type Link { socket: net.Socket, rate: Rate, next_turn: MonotonicTime, sent: Int 
 
 fn Link.send(edit self, packet: Packet) {
   claim if succeeds {
-    any Udp.write(_, bytes) returned :sent | :refused { bytes == packet.encode() }
+    any Udp.write(_, bytes) returned :sent { bytes == packet.encode() }
   }
 
   datagram = packet.encode()
