@@ -27,3 +27,4 @@
 - A release needs room for a second copy of the file. If the disk fails, it's tried again until it works. After a crash, the same file may be put in place twice.
 - The server never removes a released file.
 - `--inside` has to be one IP address, or `localhost`. A wildcard or another name, such as `0`, could let the outside get replies. What the machine itself sends, such as ARP or ICMP, is up to its firewall and the link.
+- The sender carries on if the network reports that a packet wasn't delivered, and fails if one can't leave the machine.

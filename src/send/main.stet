@@ -19,6 +19,8 @@ import /share/packet { Packet }
 import /share/payloads { is_payload }
 import /share/ranges { Range }
 
+const max_tries = 100  // for one packet
+
 type Rate = Int where 1 <= it <= 100_000
 
 data Options {
@@ -149,9 +151,17 @@ fn Link.send(edit self, packet: Packet) {
   // After a stall, it catches up by only a short burst.
   @next_turn = max(@next_turn, now - 2ms) + 1us * (datagram.size * 8).ceil_div(@rate)
 
-  // A refusal is about an earlier packet, and a real one-way link never carries one.
-  match Udp.write(@socket, datagram) {
-    :sent | :refused => @sent += 1
-    else => fail error.other("the packet couldn't be sent")
+  // A refused write sends nothing. If the refusal was about an earlier packet, the next try works.
+  for _ in 0..max_tries {
+    match Udp.write(@socket, datagram) {
+      :sent => {
+        @sent += 1
+        return
+      }
+      :refused => {}
+      else => break
+    }
   }
+
+  fail error.other("a packet couldn't be sent")
 }

@@ -74,3 +74,9 @@ test "a packet is still sent when the network has refused the one before it" {
       == Part.piece(Cell { row: 0, column: 1 })
   })
 }
+
+test "the sender goes on to the end, though the network refuses every packet" {
+  scenarios.run(main, autostart: false, files: [("a.txt", "abcde")], () => {
+    expect run_command("a.txt {small_layout}").stdout.ends_with(" 7 packets\n")
+  })
+}
