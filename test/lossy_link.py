@@ -127,6 +127,11 @@ assert refused.returncode == 2 and b"has to name one address" in refused.stderr,
 
 server = start()
 try:
+    # These give their size as 0, and mustn't be delivered as empty files.
+    for path in "/proc/version", "/dev/zero":
+        sent = subprocess.run([os.environ["BIN"] + "/send", path, "--to", "%s:%d" % OUTSIDE])
+        assert sent.returncode == 1, sent
+
     # A fifth of the packets are lost, the rest are shuffled, and the server is killed afterward.
     contents = rng.randbytes(1_000_003)
     pieces, parity = cut("lossy.bin", contents, 1000, 8, 12)

@@ -1,4 +1,4 @@
-import server/scenarios { run_command, start_command, udp_listen_at, wait, write_bytes }
+import server/scenarios { main_host, run_command, start_command, udp_listen_at, wait, write_bytes }
 import /share/grid { Cell, Part }
 
 with scenarios
@@ -78,5 +78,21 @@ test "a packet is still sent when the network has refused the one before it" {
 test "the sender goes on to the end, though the network refuses every packet" {
   scenarios.run(main, autostart: false, files: [("a.txt", "abcde")], () => {
     expect run_command("a.txt {small_layout}").stdout.ends_with(" 7 packets\n")
+  })
+}
+
+test "a file that's still being written isn't sent as if it were whole" {
+  contents = "x".repeat(3 * 8192)
+  scenarios.run(main, autostart: false, files: [("a.txt", contents.bytes)], () => {
+    udp_listen_at("server", 7000)
+    sender = start_command("a.txt {slow_layout}")
+    wait(30ms)
+    main_host().edit_disk(disk => disk.files["a.txt"].extend("the rest"))
+    expect sender.wait_for_exit(5s) == 1
+
+    // Without its last grid, the server can't release the part that was there at first.
+    var grids = Set<Int>()
+    while packet.decode(write_bytes("server", [], 1s).bytes()) is some(got) { grids.add(got.grid) }
+    expect grids.keys() == [0]
   })
 }
