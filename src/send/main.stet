@@ -81,6 +81,13 @@ fn send_packets(edit link: Link, file: io.File, manifest: Manifest, only: Text?)
     }
   }
 
+  // The start of a longer file is never passed off as the whole.
+  claim before Link.send(_, _) {
+    every contents: List<u8> {
+      if io.holds(file.name, contents) { contents.size <= manifest.size }
+    }
+  }
+
   var wanted: List<Range>? = none
   if only is some(list) {
     wanted = ranges.parse(list, manifest.piece_count())
