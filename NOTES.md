@@ -28,3 +28,4 @@
 - The server never removes a released file.
 - `--inside` has to be one IP address, or `localhost`. A wildcard or another name, such as `0`, could let the outside get replies. What the machine itself sends, such as ARP or ICMP, is up to its firewall and the link.
 - The sender carries on if the network reports that a packet wasn't delivered, and fails if one can't leave the machine.
+- The sender fails if a file has grown by the time it reads the last grid, or is longer than its size says, as a device is. It can't tell that a file will grow later, so send only finished ones.

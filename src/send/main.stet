@@ -99,6 +99,12 @@ fn send_packets(edit link: Link, file: io.File, manifest: Manifest, only: Text?)
     start = grid * grid_size
     bytes = file.read_exact(start, min(grid_size, manifest.size - start))
       else fail error.other("the file changed as it was being sent")
+
+    // The server would release just the start, since that's all that the checksum covers.
+    if file.read_exact(manifest.size, 1) is not none {
+      fail error.other("the file is still growing, or isn't an ordinary file")
+    }
+
     prove every contents: List<u8> {
       if io.holds(file.name, contents) and contents.size == manifest.size {
         cutting.is_cut_from(manifest, contents, grid, bytes)
