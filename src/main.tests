@@ -5,7 +5,7 @@ import tasks
 import server/scenarios {
   checkpoint, close, count_writes_containing, run_command, server_log, count_files_containing,
   write_file, power_loss, read_file, wait, send_sigterm, set_disk_fault, start, udp_connect_to,
-  write_bytes, start_command, udp_listen_at,
+  write_bytes, main_host, start_command, udp_listen_at,
 }
 import /share/cutting
 import /share/manifest { Manifest }
@@ -45,8 +45,9 @@ fn Sample.id(self) -> Text { @manifest.id() }
 //     12 13 14
 fn Sample.datagrams(self) -> List<List<u8>> {
   var datagrams = List<List<u8>>()
+  grid_size = @manifest.rows * @manifest.columns * @manifest.piece_size
   for grid in 0..@manifest.grid_count() {
-    bytes = @contents.bytes[grid * 18..].first_items(18)
+    bytes = @contents.bytes[grid * grid_size..].first_items(grid_size)
     datagrams.append(cutting.grid_packets(@manifest, grid, bytes).map(packet => packet.encode()))
   }
 
@@ -241,6 +242,28 @@ test "a packet that can't be saved counts as lost" {
     set_disk_fault(:ok)
     send_datagram(file.datagrams()[1])
     expect file.status() == "receiving pieces=2/9 rebuilt=0 rejected=0"
+  })
+}
+
+// One row of the largest pieces, so that each has disk blocks of its own.
+fn large_sample(pieces: Int) -> Sample {
+  file = sample("ABCDEFGH".repeat(1024 * pieces), "large.iso")
+  Sample { ..file, manifest: Manifest { ..file.manifest, piece_size: 8192, rows: 1, columns: 32 } }
+}
+
+test "a file that has no room to be released leaves what room there is to the others" {
+  (large, small) = (large_sample(8), one_grid())
+  with_server(() => {
+    large.resend([0, 1, 2, 3, 4, 5, 6])
+    main_host().edit_disk(disk => disk.free_bytes = 50_000)
+    large.resend([7])
+    wait(10s)
+    small.send_all_but([])
+    expect small.released() == small.contents and large.status().starts_with("checking")
+
+    main_host().edit_disk(disk => disk.free_bytes = 1_000_000)
+    wait(1m)
+    expect large.released() == large.contents
   })
 }
 
