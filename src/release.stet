@@ -44,6 +44,11 @@ pub fn release(data: Path, spool_name: Str, manifest: Manifest) -> Verdict {
     (result == :released) == (move_if_whole(manifest: manifest) returned true)
   }
 
+  // However it ends, it moves or removes the copy that it made, which could fill the disk.
+  claim after io.create_new(path, _) returned _ {
+    io.rename(from: path) returned _ or io.remove(path) called
+  }
+
   // What's released is a new copy, since a sync of the spool may have failed at some point, and a
   // disk can then lose bytes that still read back.
   staged = staged_path(data, spool_name)
