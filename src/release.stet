@@ -53,8 +53,14 @@ pub fn release(data: Path, spool_name: Str, manifest: Manifest) -> Verdict {
   // disk can then lose bytes that still read back.
   staged = staged_path(data, spool_name)
   io.remove(staged)
-  copy_start(spool.path(data, spool_name), staged, manifest.size)
-  if move_if_whole(data, staged, manifest) { return :released }
+  {
+    copy_start(spool.path(data, spool_name), staged, manifest.size)
+    if move_if_whole(data, staged, manifest) { return :released }
+  } catch e {
+    as_cleanup(() => io.remove(staged)) catch _ {}  // If this fails too, the next try removes it.
+    fail e
+  }
+
   io.remove(staged)
   :rejected
 }
