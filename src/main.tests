@@ -384,6 +384,18 @@ test "a sweep removes a stray spool, and keeps one that's in use" {
   })
 }
 
+test "a sweep goes on past something that it can't remove" {
+  file = one_grid()
+  with_server(() => {
+    write_file("data/spool/.snapshot/hourly", "x")
+    file.resend([0, 1, 2, 3])
+    expect ask("forget {file.id()}") == "ok"
+    wait(sweep_interval)
+    expect count_files_containing("abcdefgh") == 0
+    expect server_log(0).any(line => line.contains(".snapshot"))
+  })
+}
+
 test "a full server refuses new transfers, and still finishes the old ones" {
   files = List.filled_by(max_unfinished + 1, number => sample("abcd", "file-{number}"))
   with_server(() => {
