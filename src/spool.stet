@@ -6,7 +6,7 @@ import /share/grid { Part, add_to_parity }
 import /share/manifest { GridNumber, Manifest }
 import /share/payloads { byte_in, is_payload, is_xor_without, one_more_cancels, others_cancel }
 import ./losses { Repair }
-import ./state { database }
+import ./state { database, State }
 
 pub const sweep_interval = 10s
 
@@ -155,6 +155,13 @@ pub fn keep_sweeping(data: Path) {
 }
 
 pub fn sweep(data: Path) {
+  // It tries to remove each spool that isn't in use, whatever became of the others.
+  claim after io.list_names(_) returned names {
+    after State.spool_names(_) returned in_use {
+      every name in names { in_use.has(name) or io.remove(path(data, name)) called }
+    }
+  }
+
   // A spool's name is saved before its file is made, so the state has to be read after the folder.
   names = io.list_names(folder(data))
   in_use = database.state().spool_names()
