@@ -23,7 +23,7 @@
 - The first copy of a packet is kept. One that's damaged or malformed counts as lost, and so does one that comes when the disk or the server can't take it, or isn't yet saved at a shutdown. The log reports damaged packets at most once a minute, and likewise those that it couldn't save.
 - At most 100 transfers are unfinished. Packets of further ones are dropped until one is released or forgotten. None expires by itself.
 - The 10,000 released transfers that began last are remembered, and so is the one that was released last. Their packets are ignored. To have such a file released again, forget it first.
-- A transfer can't be forgotten while it's being checked. A forgotten one's pieces leave the disk at the next sweep, which runs every 10 seconds.
+- A transfer can't be forgotten while it's being checked. A forgotten one's pieces leave the disk at the next sweep, which runs every 10 seconds, and logs what it can't remove from `DATA/spool`.
 - A release needs room for a second copy of the file. If the disk fails or fills, that copy is removed, and it's tried again until it works. After a crash, the same file may be put in place twice.
 - The server never removes a released file.
 - `--inside` has to be one IP address, or `localhost`. A wildcard or another name, such as `0`, could let the outside get replies. What the machine itself sends, such as ARP or ICMP, is up to its firewall and the link.

@@ -165,7 +165,12 @@ pub fn sweep(data: Path) {
   // A spool's name is saved before its file is made, so the state has to be read after the folder.
   names = io.list_names(folder(data))
   in_use = database.state().spool_names()
+  var failure: io.Error? = none
   for name in names {
-    if not in_use.has(name) { io.remove(path(data, name)) }
+    if not in_use.has(name) {
+      io.remove(path(data, name)) catch e { failure = e }
+    }
   }
+
+  if failure is some(e) { fail e }
 }
