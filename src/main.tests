@@ -481,6 +481,23 @@ test "whatever fails as a transfer begins, the pieces that it reports are really
   })
 }
 
+test "a piece that's resent after its sync failed survives a power cut" {
+  file = large_sample(3)
+  with_server(() => {
+    file.resend([0])
+    set_disk_fault(:error_after(1))  // The spool's folder is synced first.
+    file.resend([1])
+    set_disk_fault(:ok)
+    file.resend([1])
+    expect file.missing() == [2]
+
+    power_loss()
+    start([])
+    file.resend([2])
+    expect file.status() == "released pieces=3/3 rebuilt=0 rejected=0"
+  })
+}
+
 test "two senders and an operator can act at once" {
   files = [one_grid(), sample("ABCDEFGHIJKLMNOPQ")]
   with_server(() => {
