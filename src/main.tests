@@ -498,6 +498,24 @@ test "a piece that's resent after its sync failed survives a power cut" {
   })
 }
 
+test "whatever fails later on, the pieces that it reports are really there" {
+  file = large_sample(3)
+  restarts = each(false, true)
+  with_server(() => {
+    file.resend([0])
+    simulate(() => file.resend([1]))
+    if restarts { start([]) }
+    file.resend([1])
+    expect file.missing() == [2]
+
+    power_loss()
+    start([])
+    file.resend([2])
+    expect file.status() == "released pieces=3/3 rebuilt=0 rejected=0"
+    expect file.released() == file.contents
+  })
+}
+
 test "two senders and an operator can act at once" {
   files = [one_grid(), sample("ABCDEFGHIJKLMNOPQ")]
   with_server(() => {
