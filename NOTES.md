@@ -25,6 +25,7 @@
 - The 10,000 released transfers that began last are remembered, and so is the one that was released last. Their packets are ignored. To have such a file released again, forget it first.
 - A transfer can't be forgotten while it's being checked. A forgotten one's pieces leave the disk at the next sweep, which runs every 10 seconds, and logs what it can't remove from `DATA/spool`.
 - A release needs room for a second copy of the file. If the disk fails or fills, that copy is removed, and it's tried again until it works. After a crash, the same file may be put in place twice.
+- If a sync of a transfer's pieces fails or a crash interrupts it, or a power cut soon follows it, they're copied to a new file when its next packet comes. That needs room for the copy. No packets are saved meanwhile, which can be 20 seconds for 4 GiB.
 - The server never removes a released file.
 - `--inside` has to be one IP address, or `localhost`. A wildcard or another name, such as `0`, could let the outside get replies. What the machine itself sends, such as ARP or ICMP, is up to its firewall and the link.
 - The sender carries on if the network reports that a packet wasn't delivered, and fails if one can't leave the machine.

@@ -85,3 +85,18 @@ test "a sweep never takes the spool of a transfer that's beginning" {
     expect held_pieces() == [0, 3]
   }
 }
+
+test "a sweep takes nothing from a spool that's being replaced" {
+  with saved_state.Store = database.open_in("data/store") {
+    io.make_folders(spool.folder("data"))
+    save_pieces([0])
+
+    // This leaves it too long, as a sync that fails does.
+    spooled = io.open_to_write(spool.path("data", database.state().spool_names()[0]))
+    spooled.resize(spooled.size() + 1)
+    spooled.close()
+
+    _ = simulate(only: [], () => tasks.all(() => save_pieces([3]), () => spool.sweep("data")))
+    expect held_pieces() == [0, 3] and io.list_names(spool.folder("data")).size == 1
+  }
+}

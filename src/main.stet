@@ -47,12 +47,18 @@ claim never uses files except [
 
 // It writes, moves and removes only spools and staged copies. So a file gets into the released
 // folder only by the move that checks it, and is never changed or removed there.
-claim never uses io.rename except [release.move_if_whole]
-claim never uses io.create_new except [release.copy_start]
+claim never uses io.rename except [release.move_if_whole, spool.rewrite]
+claim never uses io.create_new except [release.copy_start, spool.rewrite]
 claim never uses release.move_if_whole except [release.release]
-claim before io.rename(from, _, _) { release.staged_path returned from }
 claim before io.open_to_write(path, _, _) { spool.path returned path }
-claim before io.create_new(path, _) { release.staged_path returned path }
+
+claim before io.rename(from, to, _) {
+  release.staged_path returned from or (spool.path returned from and spool.path returned to)
+}
+
+claim before io.create_new(path, _) {
+  spool.path returned path or release.staged_path returned path
+}
 
 claim before io.remove(path, _) {
   spool.path returned path or release.staged_path returned path

@@ -516,6 +516,24 @@ test "whatever fails later on, the pieces that it reports are really there" {
   })
 }
 
+test "whatever fails as a spool is replaced, its pieces stay, and no draft is left" {
+  file = large_sample(3)
+  with_server(() => {
+    file.resend([0])
+    set_disk_fault(:error_after(1))
+    file.resend([1])
+    set_disk_fault(:ok)
+    simulate(() => file.resend([1]))
+    file.resend([1])
+    expect file.missing() == [2] and count_files_containing("ABCDEFGH") == 1
+
+    power_loss()
+    start([])
+    file.resend([2])
+    expect file.status() == "released pieces=3/3 rebuilt=0 rejected=0"
+  })
+}
+
 test "two senders and an operator can act at once" {
   files = [one_grid(), sample("ABCDEFGHIJKLMNOPQ")]
   with_server(() => {

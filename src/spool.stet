@@ -10,6 +10,9 @@ import ./state { database, State }
 
 pub const sweep_interval = 10s
 
+const chunk_size = 64 << 10
+const draft_suffix = ".new"
+
 pub type Spool { file: io.File, pub readonly manifest: Manifest }
 
 pub fn folder(data: Path) -> Path { "{data}/spool" }
@@ -18,12 +21,54 @@ pub fn path(data: Path, name: Str) -> Path { "{folder(data)}/{name}" }
 
 // A new spool is sparse, so it takes up room only as packets arrive.
 pub fn open(data: Path, name: Str, manifest: Manifest) -> Spool {
-  claim if succeeds { result.manifest == manifest }
+  claim if succeeds {
+    result.manifest == manifest and io.File.write_at never failed
+  }
 
-  file = io.open_to_write(path(data, name))
-  size = parity_slot(manifest, manifest.grid_count()) * manifest.piece_size
+  spool = path(data, name)
+  size = full_size(manifest)
+  if io.stat(spool) is some(found) and found.size > size { rewrite(data, name) }
+  file = io.open_to_write(spool)
   if file.size() != size { file.resize(size) }
   Spool { file, manifest }
+}
+
+// Puts a copy in the place of a spool that `sync` has left too long. The copy is too long as well,
+// so that all this is done again if the move fails.
+fn rewrite(data: Path, name: Str) {
+  claim before io.rename(from, to, _) { path returned from and path returned to }
+  claim if succeeds { io.File.write_at never failed }
+
+  (spool, draft) = (path(data, name), path(data, name + draft_suffix))
+  io.remove(draft)
+  {
+    copy_sparsely(spool, draft)
+    io.rename(draft, spool)
+  } catch e {
+    as_cleanup(() => io.remove(draft)) catch _ {}  // If this fails too, the next try removes it.
+    fail e
+  }
+}
+
+fn copy_sparsely(from: Path, to: Path) {
+  claim if succeeds { io.File.write_at never failed }
+
+  original = io.open(from)
+  size = original.size()
+  copied = io.create_new(to, none)
+  copied.resize(size)
+  for at in 0..size by chunk_size {
+    chunk = original.read_exact(at, min(chunk_size, size - at)) else fail original.error(:invalid)
+    if chunk.any(byte => byte != 0) { copied.write_at(at, chunk) }
+    if not tasks.yield_now() { fail copied.error(:canceled) }
+  }
+
+  copied.sync()
+  copied.close()
+}
+
+fn full_size(manifest: Manifest) -> Int {
+  parity_slot(manifest, manifest.grid_count()) * manifest.piece_size
 }
 
 // Returns where a grid's parity begins, counted in pieces.
@@ -145,7 +190,15 @@ pub fn Spool.rebuild(self, grid: GridNumber, repair: Repair) -> List<u8> {
   bytes
 }
 
-pub fn Spool.sync(self) { @file.sync() }
+// If a sync fails, the disk may never save the blocks that the file had just gained, even if
+// they're written again. So a spool is a byte too long until its sync succeeds. That mark outlasts
+// a crash, and tells `open` to replace the file.
+pub fn Spool.sync(self) {
+  size = full_size(@manifest)
+  @file.resize(size + 1)
+  as_cleanup(() => @file.sync())  // An ordinary shutdown leaves no mark.
+  @file.resize(size)
+}
 
 // Removes the spools that no transfer needs any more, until it's canceled.
 pub fn keep_sweeping(data: Path) {
@@ -155,10 +208,12 @@ pub fn keep_sweeping(data: Path) {
 }
 
 pub fn sweep(data: Path) {
-  // It tries to remove each spool that isn't in use, whatever became of the others.
+  // It tries to remove each spool that isn't in use, and its draft, whatever became of the others.
   claim after io.list_names(_) returned names {
     after State.spool_names(_) returned in_use {
-      every name in names { in_use.has(name) or io.remove(path(data, name)) called }
+      every name in names {
+        in_use.has(name.trim_suffix(draft_suffix)) or io.remove(path(data, name)) called
+      }
     }
   }
 
@@ -167,7 +222,7 @@ pub fn sweep(data: Path) {
   in_use = database.state().spool_names()
   var failure: io.Error? = none
   for name in names {
-    if not in_use.has(name) {
+    if not in_use.has(name.trim_suffix(draft_suffix)) {
       io.remove(path(data, name)) catch e { failure = e }
     }
   }
