@@ -4,7 +4,11 @@
 - **Who may send?** The spec asks for a checksum, and not for a signature. So anyone who can put packets on the link can deliver a file, or spoil one that's on its way. A matching checksum shows that a file is whole, and not who made it.
 - **Is there parity for the parity?** The spec gives a packet for each row and each column, so there's no corner packet.
 - **What if every piece is there and the checksum is wrong?** Nothing shows which piece is bad, so all are dropped, and the operator's list becomes the whole file.
-- **Is an 8-byte id enough?** A sender can find two files of its own that share one in a few minutes. They never mix, but the later one is ignored, and nothing tells the operator.
+- **Is an 8-byte id enough?** A sender can find two files of its own that share one in a few minutes. They never mix, but the later one is ignored, and nothing tells the operator. A longer id would end that, and change every id.
+- **May `--inside` have the same IP address as `--outside`?** It may today, as in README.md's example. Whoever can reach that address by TCP then gets replies, unless a firewall or the link stops them. Refusing it would rule out a machine with one address.
+- **Should unfinished transfers expire?** None does, so 100 stray packets shut out every new file until an operator forgets them. Expiry could drop real work that's waiting for a resend.
+- **Should an operator be able to forget a file whose release keeps failing?** Today it stays `checking` until the disk is mended or has room, and the log gives the reason but not the file.
+- **Should the sender read its list from a file?** `--only` is one argument, so a very long list has to be sent in parts.
 
 ## Rules that must always hold
 1. Nothing is ever sent toward the outside sender.
