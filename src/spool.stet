@@ -221,7 +221,13 @@ pub fn sweep(data: Path) {
   names = io.list_names(folder(data))
   in_use = database.state().spool_names()
   var failure: io.Error? = none
-  for name in names {
+  for at, name in names {
+    invariant after State.spool_names(_) returned _ {
+      every done in names[..at] {
+        in_use.has(done.trim_suffix(draft_suffix)) or io.remove(path(data, done)) called
+      }
+    }
+
     if not in_use.has(name.trim_suffix(draft_suffix)) {
       io.remove(path(data, name)) catch e { failure = e }
     }
