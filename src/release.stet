@@ -136,7 +136,7 @@ fn checksum_of(path: Path) -> [u8; 32] {
       prove every contents: List<u8> {
         if io.holds(path.display(), contents) { hash.digest_spec() == sha256.sha256_of(contents) }
       } by {
-        hash.digest_matches_spec(contents)
+        hash.digest_matches_spec(contents)  // Hashing in chunks gives the same digest.
       }
 
       return hash.digest()
