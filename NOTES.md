@@ -1,36 +1,32 @@
 # Notes
 
 ## Open questions
-- **Who may send?** The spec asks for a checksum, and not for a signature. So anyone who can put packets on the link can deliver a file, or spoil one that's on its way. A matching checksum shows that a file is whole, and not who made it.
-- **Is there parity for the parity?** The spec gives a packet for each row and each column, so there's no corner packet.
-- **What if every piece is there and the checksum is wrong?** Nothing shows which piece is bad, so all are dropped, and the operator's list becomes the whole file.
-- **Is an 8-byte id enough?** A sender can find two files of its own that share one in a few minutes. They never mix, but the later one is ignored, and nothing tells the operator. A longer id would end that, and change every id.
-- **May `--inside` have the same IP address as `--outside`?** It may today, as in README.md's example. Whoever can reach that address by TCP then gets replies, unless a firewall or the link stops them. Refusing it would rule out a machine with one address.
-- **Should unfinished transfers expire?** None does, so 100 stray packets shut out every new file until an operator forgets them. Expiry could drop real work that's waiting for a resend.
-- **Should an operator be able to forget a file whose release keeps failing?** Today it stays `checking` until the disk is mended or has room, and the log gives the reason but not the file.
-- **Should the sender read its list from a file?** `--only` is one argument, so a very long list has to be sent in parts.
+None.
 
 ## Rules that must always hold
 1. Nothing is ever sent toward the outside sender.
 2. Whatever row and column repair can rebuild is rebuilt, byte for byte.
-3. Resending the listed pieces always completes the file.
+3. Resending the listed pieces completes the file, if the packets are the sender's own. Otherwise the checksum fails, and the next list is the whole file.
 4. No piece on the list could be left out.
 5. A file is released only after its checksum matches, and never in part.
-6. A piece that the operator has been told is here stays here, even through a crash or a power cut.
+6. A piece that the operator has been told is here stays here, wherever in the file it is, even through a crash or a power cut. Only a wrong checksum or a `forget` drops it.
 
 ## Other rules
+- Anyone on the link may send, and so deliver a file or spoil one that's on its way. A checksum shows only that a file is whole, and not who made it.
+- There's no parity for the parity.
+- A wrong checksum drops every piece, since nothing shows which one is bad.
 - The list has only pieces of the file, and never parity. That makes it no longer, and the sender needs only the file.
 - The list is for the packets that have been saved so far, so ask for it once the sender has finished. It's empty while a file is being checked.
 - A file of which no packet arrived isn't known at all, so the operator has to know what to expect.
 - The same file with another name or layout is another transfer.
-- If two transfers have the same id, the later one's packets are ignored until the first is forgotten.
+- An id is 8 bytes, so a sender can find two files that share one. If two transfers have the same id, the later one's packets are ignored until the first is forgotten.
 - The first copy of a packet is kept. One that's damaged or malformed counts as lost, and so does one that comes when the disk or the server can't take it, or isn't yet saved at a shutdown. The log reports damaged packets at most once a minute, and likewise those that it couldn't save.
-- At most 100 transfers are unfinished. Packets of further ones are dropped until one is released or forgotten. None expires by itself.
+- At most 100 transfers are unfinished. Packets of further ones are dropped until one is released or forgotten. No unfinished transfer expires.
 - The 10,000 released transfers that began last are remembered, and so is the one that was released last. Their packets are ignored. To have such a file released again, forget it first.
 - A transfer can't be forgotten while it's being checked. A forgotten one's pieces leave the disk at the next sweep, which runs every 10 seconds, and logs what it can't remove from `DATA/spool`.
 - A release needs room for a second copy of the file. If the disk fails or fills, that copy is removed, and it's tried again until it works. After a crash, the same file may be put in place twice.
 - If a sync of a transfer's pieces fails or a crash interrupts it, or a power cut soon follows it, they're copied to a new file when its next packet comes. That needs room for the copy. No packets are saved meanwhile, which can be 20 seconds for 4 GiB.
 - The server never removes a released file.
-- `--inside` has to be one IP address, or `localhost`. A wildcard or another name, such as `0`, could let the outside get replies. What the machine itself sends, such as ARP or ICMP, is up to its firewall and the link.
+- `--inside` has to be one IP address, or `localhost`. A wildcard or another name, such as `0`, could let the outside get replies. It may share the IP address of `--outside`. What the machine itself sends, such as ARP or ICMP, is up to its firewall and the link.
 - The sender carries on if the network reports that a packet wasn't delivered, and fails if one can't leave the machine.
 - The sender fails if a file has grown by the time it reads the last grid, or is longer than its size says, as a device is. It can't tell that a file will grow later, so send only finished ones.
