@@ -3,9 +3,9 @@ import codec
 import sha256
 import tasks
 import server/scenarios {
-  checkpoint, close, count_writes_containing, run_command, server_log, count_files_containing,
-  write_file, power_loss, read_file, wait, send_sigterm, set_disk_fault, start, udp_connect_to,
-  write_bytes, main_host, start_command, udp_listen_at,
+  checkpoint, close, count_writes_containing, remove_file, run_command, server_log,
+  count_files_containing, write_file, power_loss, read_file, wait, send_sigterm, set_disk_fault,
+  start, udp_connect_to, write_bytes, main_host, start_command, udp_listen_at,
 }
 import /share/cutting
 import /share/manifest { Manifest }
@@ -90,16 +90,20 @@ fn Sample.missing(self) -> List<Int> {
 
 fn number_in(word: Str) -> Int { word.to_int() else panic("not a number") }
 
-// Each earlier grid has six packets of parity.
+// Each earlier grid has a packet of parity for each row and column.
 fn Sample.resend(self, pieces: [Int]) {
   datagrams = @datagrams()
-  for piece in pieces { send_datagram(datagrams[piece + piece / 9 * 6]) }
+  Manifest { rows, columns, .. } = @manifest
+  for piece in pieces {
+    send_datagram(datagrams[piece + piece / (rows * columns) * (rows + columns)])
+  }
+
   wait(1s)
 }
 
-fn Sample.released(self) -> Text? {
-  read_file("data/released/{codec.hex(@manifest.checksum)}/{@manifest.name}")
-}
+fn Sample.folder(self) -> Text { "data/released/{codec.hex(@manifest.checksum)}" }
+
+fn Sample.released(self) -> Text? { read_file("{@folder()}/{@manifest.name}") }
 
 // Signs in on a new connection, and returns the reply to one command.
 fn ask(command: Str, connection: Str = "operator") -> Text {
@@ -264,6 +268,72 @@ test "a file that has no room to be released leaves what room there is to the ot
     main_host().edit_disk(disk => disk.free_bytes = 1_000_000)
     wait(1m)
     expect large.released() == large.contents
+  })
+}
+
+// The output of `seq last`, in the sender's default layout.
+fn numbers_up_to(last: Int, name: Str) -> Sample {
+  file = sample(List.filled_by(last, at => "{at + 1}\n").join(""), name)
+  Sample { ..file, manifest: Manifest { ..file.manifest, piece_size: 1200, rows: 16, columns: 16 } }
+}
+
+fn numbers_txt() -> Sample { numbers_up_to(5000, "numbers.txt") }
+
+// A plain file is put where its folder should go.
+fn Sample.send_with_release_blocked(self) {
+  write_file(@folder(), "in the way")
+  @send_all_but([])
+  wait(2s)
+}
+
+// Returns the lines of the log that name the file, by both its id and its name.
+fn Sample.log_lines(self) -> List<Text> {
+  server_log(0).filter(line => line.contains(@id()) and line.contains(@manifest.name))
+}
+
+fn files_in(folder: Str) -> List<Text> {
+  main_host().edit_disk(disk => disk.files.keys().filter(path => path.starts_with("{folder}/")))
+}
+
+test "a release that has failed is logged, and can be forgotten" {
+  file = numbers_txt()
+  with_server(() => {
+    file.send_with_release_blocked()
+    expect ask("forget 89507a20b27d04fb") == "ok" and ask("list") == "ok 0"
+    remove_file(file.folder())
+    wait(1m)
+    for folder in ["released", "spool", "staging"] { expect files_in("data/{folder}").is_empty() }
+
+    // It was tried at once, and a second later.
+    expect file.log_lines().count(line => line.contains("it isn't a folder")) == 2
+  })
+}
+
+test "a release that has failed can be forgotten after a restart, and then begins afresh" {
+  file = numbers_txt()
+  with_server(() => {
+    file.send_with_release_blocked()
+    start([])
+    wait(2s)
+    expect ask("forget 89507a20b27d04fb") == "ok"
+    remove_file(file.folder())
+    file.resend(List.filled_by(19, piece => piece))
+    wait(1m)
+    expect file.status() == "receiving pieces=19/20 rebuilt=0 rejected=0"
+    expect ask("missing 89507a20b27d04fb") == "19\nok 1" and file.released() is none
+    file.resend([19])
+    expect file.released() == file.contents
+  })
+}
+
+test "a release that has failed is tried again, if nobody forgets it" {
+  file = numbers_txt()
+  with_server(() => {
+    file.send_with_release_blocked()
+    remove_file(file.folder())
+    wait(1m)
+    expect file.status() == "released pieces=20/20 rebuilt=0 rejected=0"
+    expect file.released() == file.contents
   })
 }
 
