@@ -3,9 +3,9 @@ import codec
 import sha256
 import tasks
 import server/scenarios {
-  checkpoint, close, count_writes_containing, remove_file, run_command, server_log,
-  count_files_containing, write_file, power_loss, read_file, wait, send_sigterm, set_disk_fault,
-  start, udp_connect_to, write_bytes, main_host, start_command, udp_listen_at,
+  becomes_true, checkpoint, close, count_writes_containing, kill, remove_file, run_command,
+  server_log, count_files_containing, write_file, power_loss, read_file, wait, send_sigterm,
+  set_disk_fault, start, udp_connect_to, write_bytes, main_host, start_command, udp_listen_at,
 }
 import /share/cutting
 import /share/manifest { Manifest }
@@ -25,14 +25,17 @@ fn with_server(scenario: fn()) {
   })
 }
 
-// A file as its sender sees it. Its grids have three rows and three columns of two-byte pieces.
+// A file as its sender sees it.
 data Sample { contents: Text, manifest: Manifest }
 
-fn sample(contents: Str, name: Str = "tool.tar") -> Sample {
+fn laid_out(contents: Str, name: Str, piece_size: Int, rows: Int, columns: Int) -> Sample {
   checksum = sha256.sha256(contents)
-  manifest = Manifest { checksum, size: contents.size, piece_size: 2, rows: 3, columns: 3, name }
+  manifest = Manifest { checksum, size: contents.size, piece_size, rows, columns, name }
   Sample { contents, manifest }
 }
+
+// Its grids have three rows and three columns of two-byte pieces.
+fn sample(contents: Str, name: Str = "tool.tar") -> Sample { laid_out(contents, name, 2, 3, 3) }
 
 fn one_grid() -> Sample { sample("abcdefghijklmnopq") }
 
@@ -251,8 +254,7 @@ test "a packet that can't be saved counts as lost" {
 
 // One row of the largest pieces, so that each has disk blocks of its own.
 fn large_sample(pieces: Int) -> Sample {
-  file = sample("ABCDEFGH".repeat(1024 * pieces), "large.iso")
-  Sample { ..file, manifest: Manifest { ..file.manifest, piece_size: 8192, rows: 1, columns: 32 } }
+  laid_out("ABCDEFGH".repeat(1024 * pieces), "large.iso", 8192, 1, 32)
 }
 
 test "a file that has no room to be released leaves what room there is to the others" {
@@ -273,8 +275,7 @@ test "a file that has no room to be released leaves what room there is to the ot
 
 // The output of `seq last`, in the sender's default layout.
 fn numbers_up_to(last: Int, name: Str) -> Sample {
-  file = sample(List.filled_by(last, at => "{at + 1}\n").join(""), name)
-  Sample { ..file, manifest: Manifest { ..file.manifest, piece_size: 1200, rows: 16, columns: 16 } }
+  laid_out(List.filled_by(last, at => "{at + 1}\n").join(""), name, 1200, 16, 16)
 }
 
 fn numbers_txt() -> Sample { numbers_up_to(5000, "numbers.txt") }
@@ -334,6 +335,89 @@ test "a release that has failed is tried again, if nobody forgets it" {
     wait(1m)
     expect file.status() == "released pieces=20/20 rebuilt=0 rejected=0"
     expect file.released() == file.contents
+  })
+}
+
+table Obstacle    | reason: Str {
+  file_for_folder | "it isn't a folder"
+  folder_for_file | "it's a folder"
+  full_disk       | "the disk is full"
+}
+
+// Sends the file, and has its release meet the obstacle from the first try on.
+fn Sample.send_into(self, obstacle: Obstacle) {
+  match obstacle {
+    :file_for_folder => write_file(@folder(), "in the way")
+    :folder_for_file => write_file("{@folder()}/{@manifest.name}/x", "in the way")
+    :full_disk => set_disk_fault(:stalled("data/staging"))
+  }
+
+  @resend(List.filled_by(@manifest.piece_count(), piece => piece))
+  if obstacle == :full_disk {
+    main_host().edit_disk(disk => disk.free_bytes = 0)
+    set_disk_fault(:ok)
+  }
+
+  wait(500ms)
+}
+
+fn Sample.clear(self, obstacle: Obstacle) {
+  match obstacle {
+    :file_for_folder => remove_file(@folder())
+    :folder_for_file => {
+      folder: Path = "data/released/{codec.hex(@manifest.checksum)}"
+      main_host().run_function(() => io.remove_tree(folder))
+    }
+    :full_disk => main_host().edit_disk(disk => disk.free_bytes = 1_000_000_000)
+  }
+}
+
+// Sends all but the last piece, and checks that nothing of an earlier sending plays a part.
+fn Sample.begins_afresh(self) {
+  last = @manifest.piece_count() - 1
+  @resend(List.filled_by(last, piece => piece))
+  wait(sweep_interval)
+  expect files_in("data/spool").size == 1 and files_in("data/staging").is_empty()
+  wait(30s)
+  expect @status() == "receiving pieces={last}/{last + 1} rebuilt=0 rejected=0"
+  expect @released() is none
+  @resend([last])
+  expect @status() == "released pieces={last + 1}/{last + 1} rebuilt=0 rejected=0"
+  expect @released() == @contents
+}
+
+type Interlude = pause | long_pause | restart | crash | power_cut
+type Interludes = List<Interlude> where it.size <= 4
+
+test "whatever stops a release, and whatever follows, it's logged and can be forgotten" (
+  interludes: Interludes,
+) {
+  // The store may free its reserve of 1.3 MB, and that mustn't be room enough for the file.
+  obstacle = each(Obstacle.all)
+  file = if obstacle == :full_disk { large_sample(170) } else { one_grid() }
+  with_server(() => {
+    file.send_into(obstacle)
+    expect file.log_lines().any(line => line.contains(obstacle.reason))
+    for interlude in interludes {
+      match interlude {
+        :pause => wait(700ms)
+        :long_pause => wait(20s)
+        :restart => send_sigterm()
+        :crash => kill()
+        :power_cut => power_loss()
+      }
+
+      if interlude is :restart | :crash | :power_cut { start([]) }
+    }
+
+    staged = files_in("data/spool")[0].replace("spool", "staging")
+
+    // A try may be running, but none takes this long.
+    expect becomes_true(200ms, () => ask("forget {file.id()}") == "ok")
+    file.clear(obstacle)
+    write_file(staged, "abc")  // A crash in the middle of a try leaves this.
+    expect file.status() == "unknown" and file.released() is none
+    file.begins_afresh()
   })
 }
 
