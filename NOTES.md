@@ -10,6 +10,7 @@ None.
 4. No piece on the list could be left out.
 5. A file is released only after its checksum matches, and never in part.
 6. A piece that the operator has been told is here stays here, wherever in the file it is, even through a crash or a power cut. Only a wrong checksum or a `forget` drops it.
+7. Once `forget` has answered `ok`, that transfer releases nothing more and can't disturb a new sending of the file. A file that's already released stays.
 
 ## Other rules
 - Anyone on the link may send, and so deliver a file or spoil one that's on its way. A checksum shows only that a file is whole, and not who made it.
@@ -23,8 +24,9 @@ None.
 - The first copy of a packet is kept. One that's damaged or malformed counts as lost, and so does one that comes when the disk or the server can't take it, or isn't yet saved at a shutdown. The log reports damaged packets at most once a minute, and likewise those that it couldn't save.
 - At most 100 transfers are unfinished. Packets of further ones are dropped until one is released or forgotten. No unfinished transfer expires.
 - The 10,000 released transfers that began last are remembered, and so is the one that was released last. Their packets are ignored. To have such a file released again, forget it first.
-- A transfer can't be forgotten while it's being checked. A forgotten one's pieces leave the disk at the next sweep, which runs every 10 seconds, and logs what it can't remove from `DATA/spool`.
-- A release needs room for a second copy of the file. If the disk fails or fills, that copy is removed, and it's tried again until it works. After a crash, the same file may be put in place twice.
+- A transfer that's `checking` can be forgotten once a try to release it has failed, even after a restart or on a full disk, but not while another try is running. A try that a shutdown or a crash cuts short hasn't failed. If the disk can't save that a try failed, the next try to fail counts instead.
+- A forgotten transfer's pieces and any staged copy leave the disk at the next sweep, which runs every 10 seconds. It removes whatever no transfer needs from `DATA/spool` and `DATA/staging`, and logs what it can't.
+- A release needs room for a second copy of the file. If the disk fails or fills, that copy is removed, and it's tried again until it works or is forgotten. Each failed try is logged, with the transfer's id, its name and the reason. After a crash, the same file may be put in place twice.
 - If a sync of a transfer's pieces fails or a crash interrupts it, or a power cut soon follows it, they're copied to a new file when its next packet comes. That needs room for the copy. No packets are saved meanwhile, which can be 20 seconds for 4 GiB.
 - The server never removes a released file.
 - `--inside` has to be one IP address, or `localhost`. A wildcard or another name, such as `0`, could let the outside get replies. It may share the IP address of `--outside`. What the machine itself sends, such as ARP or ICMP, is up to its firewall and the link.

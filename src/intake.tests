@@ -24,7 +24,7 @@ fn save_pieces(numbers: [Int]) {
 }
 
 fn forget() -> Forgetting {
-  database.change(rules.no_caller(), (state, _) => state.forget(sample().id()))
+  database.change(rules.no_caller(), (state, tx) => state.forget(edit tx, sample().id()))
 }
 
 // Returns the pieces that are saved as here, having checked them against the spool and the count.

@@ -18,6 +18,8 @@ import ./release
 import ./spool
 import ./state { database }
 
+const sweep_interval = 10s
+
 // Nothing is ever sent toward the outside sender: the program only listens and receives on UDP.
 claim never uses Udp except [Udp.listen, Udp.receive]
 claim never uses Datagrams except [Datagrams.set_option]
@@ -110,11 +112,18 @@ fn serve(outside: net.Socket, inside: net.Address, data: Path, tokens: config.To
       _ = tasks.all(
         () => receive(outside, data),
         () => release.run(data),
-        () => spool.keep_sweeping(data),
+        () => keep_sweeping(data),
       )
     },
   )
   if not has_listened { tasks.quit(1) }
+}
+
+fn keep_sweeping(data: Path) {
+  while tasks.sleep(sweep_interval) is :woke {
+    spool.sweep(data) catch e { Log.line("couldn't remove old spools: {e}") }
+    release.sweep(data) catch e { Log.line("couldn't remove old staged copies: {e}") }
+  }
 }
 
 fn receive(outside: net.Socket, data: Path) {

@@ -10,7 +10,6 @@ import server/scenarios {
 import /share/cutting
 import /share/manifest { Manifest }
 import /share/packet
-import ./spool { sweep_interval }
 import ./state { max_unfinished }
 
 with scenarios
@@ -418,6 +417,32 @@ test "whatever stops a release, and whatever follows, it's logged and can be for
     write_file(staged, "abc")  // A crash in the middle of a try leaves this.
     expect file.status() == "unknown" and file.released() is none
     file.begins_afresh()
+  })
+}
+
+test "whatever fails during a forget, one that has answered `ok` lasts" {
+  file = one_grid()
+  with_server(() => {
+    file.send_into(:file_for_folder)
+    reply = simulate(() => ask("forget {file.id()}"))
+    power_loss()
+    file.clear(:file_for_folder)
+    start([])
+    wait(1m)
+    if reply == "ok" { expect file.status() == "unknown" }
+    expect (file.released() is none) == (file.status() == "unknown")
+  })
+}
+
+test "a try that a shutdown cuts short hasn't failed" {
+  file = one_grid()
+  with_server(() => {
+    file.resend([0, 1, 2, 3, 4, 5, 6, 7])
+    set_disk_fault(:slow(2s))
+    send_datagram(file.datagrams()[8])
+    expect becomes_true(30s, () => not files_in("data/staging").is_empty())
+    send_sigterm()
+    expect file.released() is none and file.log_lines().is_empty()
   })
 }
 

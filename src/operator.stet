@@ -6,11 +6,11 @@ import tasks
 import server/auth_throttle
 import server/config
 import server/listener
-import server/rules
 import server/saved_state
 import /share/grid { Cell }
 import /share/manifest { GridNumber, Manifest }
 import /share/ranges
+import ./release
 import ./state { database, State, Transfer }
 
 const max_line_size = 1024
@@ -153,7 +153,7 @@ fn send_list(
 }
 
 fn forget(operator: Str, id: Str) -> Str {
-  outcome = database.change(rules.no_caller(), (state, _) => state.forget(id)) catch e {
+  outcome = release.forget(id) catch e {
     Log.line("couldn't forget {id}: {e}")
     return "error try-later\n"
   }

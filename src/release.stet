@@ -1,12 +1,16 @@
 // Checks a transfer that has all of its pieces, and moves it to where the inside can use it.
 import codec
+import error
 import io
 import sha256
 import tasks
 import server/jobs { Queue }
+import server/rules
+import server/slots
+import server/store
 import /share/manifest { Manifest }
 import ./spool
-import ./state { database, Releases, Verdict }
+import ./state { database, Forgetting, Releases, State, Verdict, max_unfinished }
 
 const chunk_size = 64 << 10
 
@@ -20,22 +24,65 @@ const job_options = jobs.Options {
 }
 
 pub fn make_folders(data: Path) {
-  io.make_folders("{data}/staging")
+  io.make_folders(staging_folder(data))
   io.make_folders("{data}/released")
 }
 
 pub fn run(data: Path) {
+  note_earlier_failures() catch e { Log.line("couldn't note which releases have failed: {e}") }
   Releases {}.run(
     database,
     :exact,
-    job => {
-      transfer = database.state().transfers.get(job.value)
-        else panic("a transfer is kept while it's being checked")
-      release(data, transfer.spool_name, transfer.manifest) catch e { fail e.error() }
-    },
+    job => with_transfer_locked(job.value, forever, () => try_release(data, job.value))
+      else fail error.other("it was canceled"),
     (edit state, edit tx, id, verdict) => state.settle(edit tx, id, verdict),
     job_options,
   )
+}
+
+pub fn forget(id: Str) -> Forgetting {
+  // Forgets wait for one another, so only a try can be holding the transfer's lock.
+  slots.run_when_free("forget", () => 1, forever, () => {
+    with_transfer_locked(id, 0s, () => {
+      database.change(rules.no_caller(), (state, tx) => state.forget(edit tx, id))
+    }) else :busy
+  }) else :busy
+}
+
+// A try holds this lock, and so does a forget until it's saved. So a try either ends before the
+// forget is answered, or finds that the transfer has gone. Returns none if it can't get the lock.
+fn with_transfer_locked<R, E>(id: Str, timeout: Duration, f: fn() -> R fails E) -> R? fails E {
+  slots.run_when_free("transfer {id}", () => 1, timeout, f)
+}
+
+fn try_release(data: Path, id: Str) -> Verdict {
+  saved = database.state().transfers.get(id)
+  if saved is not some(transfer) or transfer.phase != :checking {
+    fail error.other("it has been forgotten")
+  }
+
+  tasks.isolated(() => release(data, transfer.spool_name, transfer.manifest)) catch e {
+    // A try that a shutdown cuts short hasn't failed.
+    if tasks.cancel_reason() is none | some(:timed_out) {
+      as_cleanup(() => note_failed_try(id)) catch _ {}  // If this fails too, the next try notes it.
+      Log.line("couldn't release {id} {transfer.manifest.name}: {e}")
+    }
+
+    fail error.other("{e}")
+  }
+}
+
+// It's saved just once, so that retries on a full disk don't use up the store's reserve.
+fn note_failed_try(id: Str) {
+  if database.state().transfers.get(id)?.has_failed == false {
+    database.change(rules.no_caller(), (state, tx) => state.note_failed_try(edit tx, id))
+  }
+}
+
+// An older build recorded a failed try only in the queue.
+fn note_earlier_failures() {
+  failed = store.read_state(database.jobs(), all => all.stuck(Releases {}, max_unfinished))
+  for job in failed { note_failed_try(job.value) }
 }
 
 // This may be called again after a crash at any point.
@@ -65,7 +112,29 @@ pub fn release(data: Path, spool_name: Str, manifest: Manifest) -> Verdict {
   :rejected
 }
 
-fn staged_path(data: Path, spool_name: Str) -> Path { "{data}/staging/{spool_name}" }
+fn staging_folder(data: Path) -> Path { "{data}/staging" }
+
+fn staged_path(data: Path, spool_name: Str) -> Path { "{staging_folder(data)}/{spool_name}" }
+
+// Removes each staged copy that has outlasted its transfer, whatever becomes of the others.
+pub fn sweep(data: Path) {
+  claim after io.list_names(_) returned names {
+    after State.spool_names(_) returned in_use {
+      every name in names {
+        in_use.has(name) or io.remove(staged_path(data, name)) called
+      }
+    }
+  }
+
+  // As with spools, the state has to be read after the folder.
+  names = io.list_names(staging_folder(data))
+  in_use = database.state().spool_names()
+  for name in names {
+    if not in_use.has(name) {
+      io.remove(staged_path(data, name)) catch e { Log.line("couldn't remove a staged copy: {e}") }
+    }
+  }
+}
 
 // The only way into the released folder (see the claims in main.stet). A file's folder is named
 // after its checksum, so a release never replaces different contents.

@@ -8,8 +8,6 @@ import /share/payloads { byte_in, is_payload, is_xor_without, one_more_cancels, 
 import ./losses { Repair }
 import ./state { database, State }
 
-pub const sweep_interval = 10s
-
 const chunk_size = 64 << 10
 const draft_suffix = ".new"
 
@@ -200,13 +198,7 @@ pub fn Spool.sync(self) {
   @file.resize(size)
 }
 
-// Removes the spools that no transfer needs any more, until it's canceled.
-pub fn keep_sweeping(data: Path) {
-  while tasks.sleep(sweep_interval) is :woke {
-    sweep(data) catch e { Log.line("couldn't remove old spools: {e}") }
-  }
-}
-
+// Removes the spools that no transfer needs any more.
 pub fn sweep(data: Path) {
   // It tries to remove each spool that isn't in use, and its draft, whatever became of the others.
   claim after io.list_names(_) returned names {

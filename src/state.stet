@@ -17,9 +17,10 @@ pub data Transfer {
   spool_name: Text,
   began: Moment,
   phase: Phase = :receiving,
-  held: Size = 0,        // how many of the file's pieces are here
-  rebuilt: Size = 0,     // how many of those came from parity
-  rejections: Size = 0,  // how often it had every piece, and then failed its check
+  held: Size = 0,            // how many of the file's pieces are here
+  rebuilt: Size = 0,         // how many of those came from parity
+  rejections: Size = 0,      // how often it had every piece, and then failed its check
+  has_failed: Bool = false,  // whether a try to release it has failed, since it began `checking`
 }
 
 pub data TransferIndexes { unfinished: store.Index<Moment>, released: store.Index<Moment> }
@@ -71,6 +72,16 @@ pub State is saved_state.Stored {
     kept_in_order = tx.keeps_rule("a transfer is checked before it's released", is_in_order)
     proved require kept_in_order
 
+    waits_for_a_try = after.transfers.all_changes(before.transfers, (_, was, now) => {
+      was is not some(old_row)
+        or old_row.phase != :checking
+        or old_row.has_failed
+        or now is not none
+    })
+
+    kept_waiting = tx.keeps_rule("a check isn't dropped until a try has failed", waits_for_a_try)
+    proved require kept_waiting
+
     has_same_spool = after.transfers.all_changes(before.transfers, (id, was, now) => {
       was is not some(old_row)
         or now is not some(row)
@@ -96,7 +107,7 @@ fn may_follow(was: Phase?, now: Phase?) -> Bool {
   match (was, now) {
     (none, some(:receiving)) => true
     (some(:receiving), some(:checking) | none) => true
-    (some(:checking), some(:released) | some(:receiving)) => true
+    (some(:checking), some(:released) | some(:receiving) | none) => true
     (some(:released), none) => true
     else => was == now
   }
@@ -154,6 +165,7 @@ pub fn State.record(edit self, edit tx: Tx, id: Str, progress: Progress) {
 pub fn State.settle(edit self, edit tx: Tx, id: Str, verdict: Verdict) {
   var transfer = @transfers.get(id) else panic("a transfer is kept while it's being checked")
   if transfer.phase != :checking { panic("a transfer is settled once for each check") }
+  transfer.has_failed = false
 
   match verdict {
     :released => {
@@ -183,6 +195,14 @@ pub fn State.settle(edit self, edit tx: Tx, id: Str, verdict: Verdict) {
   @transfers.put(id, transfer)
 }
 
+// The queue counts failed tries too, but can't save that on a full disk.
+pub fn State.note_failed_try(edit self, edit tx: Tx, id: Str) {
+  tx.allow_when_full()
+  if @transfers.get(id) is some(transfer) and transfer.phase == :checking {
+    @transfers.put(id, Transfer { ..transfer, has_failed: true })
+  }
+}
+
 // A released transfer is remembered so that its late packets don't begin it again.
 fn State.keep_newest_released(edit self, count: Size) {
   excess = max(@transfers.all_by(it => it.released).count() - count, 0)
@@ -191,9 +211,21 @@ fn State.keep_newest_released(edit self, count: Size) {
 
 pub type Forgetting = forgotten | unknown | busy
 
-pub fn State.forget(edit self, id: Str) -> Forgetting {
+pub fn State.forget(edit self, edit tx: Tx, id: Str) -> Forgetting {
+  claim result == match (old @transfers).row(id) {
+    none => :unknown
+    some(row) => if row.phase == :checking and not row.has_failed { :busy } else { :forgotten }
+  }
+
+  claim if result == :forgotten { @transfers.row(id) is none }
+
   transfer = @transfers.get(id) else return :unknown
-  if transfer.phase == :checking { return :busy }
+  if transfer.phase == :checking {
+    if not transfer.has_failed { return :busy }
+    Releases {}.remove_for(edit tx, id)
+  }
+
+  tx.allow_when_full()
   @transfers.remove(id)
   _ = @grids.remove_range(:under(id))
   :forgotten

@@ -19,7 +19,8 @@ test "the oldest released transfers are forgotten, and never an unfinished one" 
   expect state.transfers.size() == 5
   state.keep_newest_released(2)
   expect state.transfers.all().keys() == ["a", "b", "d", "e"]
-  expect state.forget("d") == :busy
+  var tx = saved_state.fake_tx("", Moment.from_seconds(5))
+  expect state.forget(edit tx, "d") == :busy
 }
 
 fn one_piece(name: Str) -> Manifest {
@@ -73,6 +74,19 @@ test "100 transfers may be unfinished, however many are released" {
   expect state.begin(edit tx, one_piece("100")) is not none
 }
 
+test "a failed try counts only for the check that it was part of" {
+  var state = State {}, tx = saved_state.fake_tx("", Moment.from_seconds(1))
+  state.put_transfer("a", 0, :checking)
+  state.note_failed_try(edit tx, "a")
+  state.settle(edit tx, "a", :rejected)
+  state.note_failed_try(edit tx, "a")
+
+  var arrivals = Arrivals()
+  arrivals.add(first_cell)
+  state.record(edit tx, "a", Progress { grids: Map.of_pairs([(0, arrivals)]) })
+  expect state.forget(edit tx, "a") == :busy
+}
+
 const first_cell = Part.piece(Cell { row: 0, column: 0 })
 
 // Returns the rule that a change breaks, if it's made to a transfer with one of its two pieces.
@@ -104,7 +118,7 @@ test "the store refuses a change that breaks a rule" {
   expect broken_by(:receiving, (_, row) => row.spool_name = "two").contains("spool")
   expect broken_by(:checking, (_, row) => row.spool_name = "two").contains("spool")
   expect broken_by(:released, (_, row) => row.phase = :checking).contains("is checked")
-  expect broken_by(:checking, (state, _) => _ = state.transfers.remove("a")).contains("is checked")
+  expect broken_by(:checking, (state, _) => _ = state.transfers.remove("a")).contains("has failed")
   expect broken_by(:receiving, (_, row) => row = Transfer { ..row, phase: :released, held: 2 })
     .contains("is checked")
 
