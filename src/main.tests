@@ -420,6 +420,19 @@ test "whatever stops a release, and whatever follows, it's logged and can be for
   })
 }
 
+test "a release that takes the last of the disk's room is recorded, and gives its spool back" {
+  file = large_sample(3)
+  with_server(() => {
+    set_disk_fault(:stalled("data/staging"))
+    file.resend([0, 1, 2])
+    main_host().edit_disk(disk => disk.free_bytes = file.contents.size)
+    set_disk_fault(:ok)
+    wait(sweep_interval * 2)
+    expect file.released() == file.contents
+    expect file.status().starts_with("released") and files_in("data/spool").is_empty()
+  })
+}
+
 test "whatever fails during a forget, one that has answered `ok` lasts" {
   file = one_grid()
   with_server(() => {
