@@ -116,6 +116,30 @@ def send(datagrams):
         ask("forget " + wait_for(marker, "pieces=1/2").split()[0])
 
 
+def send_file(name, *options):
+    """Runs the real sender, and returns what it prints."""
+    command = [os.environ["BIN"] + "/send", name, "--to", "%s:%d" % OUTSIDE, *options]
+    return subprocess.run(command, check=True, stdout=subprocess.PIPE, text=True).stdout
+
+
+def save_lines(path, lines):
+    with open(path, "w") as file:
+        file.writelines(f"{line}\n" for line in lines)
+    return path
+
+
+def resend_big(options, count, outcome):
+    """A busy machine may drop some packets, so this repeats the command until it has its effect."""
+    for _ in range(10):
+        printed = send_file("big.txt", "--piece-size", "8", "--rate", "10", *options)
+        assert printed == f"de4a8f4bcbcec6cf {count} packets\n", printed
+        for _ in range(50):
+            if outcome in status("big.txt"):
+                return
+            time.sleep(0.1)
+    raise AssertionError((outcome, status("big.txt")))
+
+
 # To the real system, the name "0" stands for every address.
 refused = subprocess.run(
     [os.environ["PROGRAM"], "--outside", "%s:%d" % OUTSIDE, "--inside", "0:%d" % INSIDE[1]],
@@ -157,6 +181,15 @@ try:
     send([datagram("vast", bytes(32), 4 << 30, (256, 32, 32), (0, 0, 0), bytes(256))])
     lines = ask("missing " + status("vast").split()[0])
     assert (len(lines), lines[0], lines[-1]) == (16384, "1-1023", "16776192-16777215")
+
+    # Lists that are too long to be an argument.
+    save_lines("big.txt", range(1, 100_001))
+    resend_big(["--only", "60000-73611"], 13612, "pieces=13612/")
+    resend_big(["--only-from", save_lines("odd", range(1, 60000, 2))], 30000, "pieces=43612/")
+    lines = ask("missing de4a8f4bcbcec6cf")
+    assert len(lines) == 235 and " ".join(lines).split() == [str(n) for n in range(0, 60000, 2)]
+    resend_big(["--only-from", save_lines("even", lines)], 30000, "released")
+    assert released("big.txt", open("big.txt", "rb").read())
 
     # The real sender, with the largest packets. The machine may drop some, so it resends as told.
     name, contents = "n" * 200, rng.randbytes(64 << 20)

@@ -60,6 +60,71 @@ test "nothing is sent for a missing file, a bad name or a bad list" {
   })
 }
 
+const numbers_to_server = "numbers.txt --to 127.0.0.1:7000"
+
+// The file is the output of `seq 5000`, which has 20 pieces.
+fn with_list(list: [u8], scenario: fn()) {
+  numbers = List.filled_by(5000, at => "{at + 1}\n").join("")
+  files = [("numbers.txt", numbers.bytes), ("list", list), ("folder/list", list)]
+  scenarios.run(main, autostart: false, files: files, () => {
+    udp_listen_at("server", 7000)
+    scenario()
+  })
+}
+
+// Returns the numbers of the pieces that have come, and -1 for any parity.
+fn pieces_arrived() -> List<Int> {
+  var numbers = List<Int>()
+  while packet.decode(write_bytes("server", [], 1s).bytes()) is some(got) {
+    numbers.push(
+      if got.part is :piece(cell) { got.manifest.piece_number(got.grid, cell) } else { -1 }
+    )
+  }
+
+  numbers
+}
+
+test "a list can come from a file" {
+  with_list("3 3\n2-4\n", () => {
+    result = run_command("{numbers_to_server} --only-from list")
+    expect result.exit_code == 0 and result.stdout == "89507a20b27d04fb 3 packets\n"
+    expect pieces_arrived() == [2, 3, 4]
+  })
+}
+
+test "an empty list file sends nothing" {
+  with_list("", () => {
+    result = run_command("{numbers_to_server} --only-from list")
+    expect result.exit_code == 0 and result.stdout == "89507a20b27d04fb 0 packets\n"
+    expect pieces_arrived().is_empty()
+  })
+}
+
+test "nothing is sent for a list file that has a bad word, or can't be read" {
+  (list, path, reason) = each(
+    (concat(["3\n20\n"]), "list", "from 0 to 19"),
+    (concat(["3\nok 1\n"]), "list", "from 0 to 19"),
+    (concat(["3\n", [u8(0xff)]]), "list", "UTF-8"),
+    (concat(["3\n"]), "nothing", "nothing"),
+    (concat(["3\n"]), "folder", "folder"),
+  )
+
+  with_list(list, () => {
+    result = run_command("{numbers_to_server} --only-from {path}")
+    expect result.exit_code == 1 and result.stderr.contains(reason)
+    expect pieces_arrived().is_empty()
+  })
+}
+
+test "nothing is sent if a list is given in both ways" {
+  only = each("3", "''")
+  with_list("2\n", () => {
+    result = run_command("{numbers_to_server} --only-from list --only {only}")
+    expect result.exit_code == 2 and result.stderr.contains("not both")
+    expect pieces_arrived().is_empty()
+  })
+}
+
 // At this pace, each piece takes 66 ms.
 const slow_layout = "--to 127.0.0.1:7000 --piece-size 8192 --rows 1 --columns 2 --rate 1"
 
