@@ -116,6 +116,30 @@ test "nothing is sent for a list file that has a bad word, or can't be read" {
   })
 }
 
+type Number = Int where 0 <= it <= 20  // 20 is past the last piece
+type Word = one(Number) | run(Number, Number) | stray
+
+test "any list sends each of its pieces once, or nothing if a word is bad" (words: List<Word>) {
+  var list = "", named = Set<Int>(), is_good = true
+  for at, word in words {
+    (text, first, last) = match word {
+      :one(number) => ("{number}", Int(number), Int(number))
+      :run(a, b) => ("{min(a, b)}-{max(a, b)}", Int(min(a, b)), Int(max(a, b)))
+      :stray => ("ok", 20, 20)
+    }
+
+    list.add(text + [" ", "\n", "\r\n"][at % 3])
+    for number in first..=last { named.add(number) }
+    is_good = is_good and last < 20
+  }
+
+  option = each("--only-from list", "--only '{list}'")
+  with_list(list, () => {
+    expect run_command("{numbers_to_server} {option}").exit_code == if is_good { 0 } else { 1 }
+    expect pieces_arrived() == if is_good { named.keys().sorted() } else { [] }
+  })
+}
+
 test "nothing is sent if a list is given in both ways" {
   only = each("3", "''")
   with_list("2\n", () => {
