@@ -11,6 +11,7 @@ None.
 5. A file is released only after its checksum matches, and never in part.
 6. A piece that the operator has been told is here stays here, wherever in the file it is, even through a crash or a power cut. Only a wrong checksum or a `forget` drops it.
 7. Once `forget` has answered `ok`, that transfer releases nothing more and can't disturb a new sending of the file. A file that's already released stays.
+8. A list from a file sends just the pieces that it names, or nothing if any of it is bad.
 
 ## Other rules
 - Anyone on the link may send, and so deliver a file or spoil one that's on its way. A checksum shows only that a file is whole, and not who made it.
@@ -30,5 +31,7 @@ None.
 - If a sync of a transfer's pieces fails or a crash interrupts it, or a power cut soon follows it, they're copied to a new file when its next packet comes. That needs room for the copy. No packets are saved meanwhile, which can be 20 seconds for 4 GiB.
 - The server never removes a released file.
 - `--inside` has to be one IP address, or `localhost`. A wildcard or another name, such as `0`, could let the outside get replies. It may share the IP address of `--outside`. What the machine itself sends, such as ARP or ICMP, is up to its firewall and the link.
+- `--only-from` takes what `--only` does, at any length. A list may be in any order, and a piece that it names twice is sent once. An empty one sends nothing. A file that can't be read, or has a bad word, gives exit 1, and giving both options gives exit 2.
+- Resending scattered pieces takes no longer than sending the whole file, though the sender still reads all of it.
 - The sender carries on if the network reports that a packet wasn't delivered, and fails if one can't leave the machine.
 - The sender fails if a file has grown by the time it reads the last grid, or is longer than its size says, as a device is. It can't tell that a file will grow later, so send only finished ones.

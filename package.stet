@@ -8,4 +8,4 @@ limits src/main.stet
 
 limits src/send/main.stet
   may connect to $--to
-  may read $1
+  may read $1, $--only-from

@@ -82,6 +82,10 @@ fn Range.word(self) -> Text {
 pub fn parse(list: Str, piece_count: Int) -> List<Range>? {
   claim (result is not none) == is_list(list, piece_count)
   claim if result is some(ranges) {
+    every range in ranges { 0 <= range.first <= range.last < piece_count }
+  }
+
+  claim if result is some(ranges) {
     every number: Int {
       ranges.any(range => range.has(number)) == names(list, number)
     }
@@ -109,6 +113,31 @@ pub fn parse(list: Str, piece_count: Int) -> List<Range>? {
 
 expect parse("0\n2-9 ", 10) == [Range { first: 0, last: 0 }, Range { first: 2, last: 9 }]
 expect parse(each("10", "3-2", "-1", "1-", "1-2-3", "1,2", "ok"), 10) is none
+
+// Says of each piece whether it's in a range. However they overlap, no piece is marked twice.
+pub fn mark(ranges: [Range], piece_count: Size) -> List<Bool> {
+  proved require every range in ranges { 0 <= range.first <= range.last < piece_count }
+  claim result.size == piece_count
+  claim every number, is_marked in result { is_marked == ranges.any(range => range.has(number)) }
+
+  in_order = ranges.sorted_by(range => range.first)
+  var marks = List.filled(piece_count, false), done = 0
+  for at, range in in_order {
+    invariant every number, is_marked in marks {
+      is_marked == in_order[..at].any(earlier => earlier.has(number))
+    }
+
+    // What a later range has before `done` is marked already.
+    invariant 0 <= done <= piece_count and every later in in_order[at..] {
+      every number in later.first..done { marks[number] }
+    }
+
+    for number in max(done, range.first)..range.last + 1 { marks[number] = true }
+    done = max(done, range.last + 1)
+  }
+
+  marks
+}
 
 // An operator may pass the sender several lines at once, with any white space between them.
 pub proof fn lists_join(head: [u8], space: u8, tail: [u8]) {

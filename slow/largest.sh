@@ -23,14 +23,22 @@ sleep 1
 
 SECONDS=0
 id=$("$sender" big.iso --to $outside --rate "$rate" | cut -d ' ' -f 1)
+whole_seconds=$SECONDS
 for _ in $(seq 100); do
   sleep 2
   status=$(ask list)
   echo "$SECONDS s: $status"
   [[ $status != *released* ]] || break
-  listed=$(ask "missing $id" | sed -n 1,1000p)
-  [ -z "$listed" ] || "$sender" big.iso --to $outside --rate "$rate" --only "$listed"
+  ask "missing $id" > list
+  [ ! -s list ] || "$sender" big.iso --to $outside --rate "$rate" --only-from list
 done
 
 cmp big.iso data/released/*/big.iso
 grep VmHWM "/proc/$pid/status"
+
+# Resending 500,000 scattered pieces takes no longer than sending them all.
+seq 0 7 3499999 > list
+SECONDS=0
+"$sender" big.iso --to $outside --rate "$rate" --only-from list | grep ' 500000 packets'
+echo "$SECONDS s to resend, and $whole_seconds s to send"
+((SECONDS <= whole_seconds))

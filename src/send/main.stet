@@ -1,4 +1,4 @@
-// send FILE --to HOST:PORT [--only "3 17-20"]
+// send FILE --to HOST:PORT [--only "3 17-20" | --only-from LIST]
 //
 // The outside end of the link. It sends a file, or just the pieces on an operator's list, and
 // expects no reply.
@@ -17,7 +17,7 @@ import /share/manifest {
 }
 import /share/packet { Packet }
 import /share/payloads { is_payload }
-import /share/ranges { Range }
+import /share/ranges
 
 const max_tries = 100  // for one packet
 
@@ -27,6 +27,7 @@ data Options {
   file: cli.File,
   to: settings.Peer,             // the server's outside port
   only: Text?,                   // the pieces to resend, with the same layout as the first time
+  only_from: cli.File?,          // a file that has such a list, of any length
   piece_size: PieceSize = 1200,  // the bytes of the file in each packet
   rows: Side = 16,               // the rows in each grid
   columns: Side = 16,            // the columns in each grid
@@ -37,17 +38,31 @@ Options is cli.Cli { file as "FILE" }
 
 fn main() -> u8 {
   options = cli.read<Options>("send") catch e { return cli.report(e) }
+  if options.only is not none and options.only_from is not none {
+    return cli.report(cli.invalid("send", "give --only or --only-from, but not both"))
+  }
+
   send(options) catch e { return io.report(1, "send: {e}") }
   0
 }
 
 fn send(options: Options) {
+  // The list is the whole of the file that was named, or else what --only gave.
+  claim before send_packets(_, _, _, only) {
+    if options.only_from is some(named) {
+      any io.read_text(path, _) returned list { path == named.path() and only == list }
+    } else {
+      only == options.only
+    }
+  }
+
+  only = if options.only_from is some(named) { io.read_text(named.path()) } else { options.only }
   file = io.open(options.file.path())
   manifest = describe(file, options)
   :ok(socket) =
     Udp.connect(options.to.host, options.to.port) else fail error.other("can't reach that address")
   var link = Link { socket, rate: options.rate, next_turn: Clock.monotonic() }
-  send_packets(edit link, file, manifest, options.only)
+  send_packets(edit link, file, manifest, only)
   Console.print("{manifest.id()} {link.sent} packets")
 }
 
@@ -71,6 +86,11 @@ fn send_packets(edit link: Link, file: io.File, manifest: Manifest, only: Text?)
     }
   }
 
+  // It sends nothing if any word of the list is bad.
+  claim before Link.send(_, _) {
+    only is not some(list) or ranges.is_list(list, manifest.piece_count())
+  }
+
   // Each has the file's bytes, or their parity, if nothing changes the file meanwhile.
   claim never uses files except [files.read]
   claim before Link.send(_, packet) {
@@ -88,10 +108,12 @@ fn send_packets(edit link: Link, file: io.File, manifest: Manifest, only: Text?)
     }
   }
 
-  var wanted: List<Range>? = none
+  var wanted: List<Bool>? = none
   if only is some(list) {
-    wanted = ranges.parse(list, manifest.piece_count())
-      else fail error.other("--only takes pieces from 0 to {manifest.piece_count() - 1}")
+    count = manifest.piece_count()
+    listed = ranges.parse(list, count)
+      else fail error.other("--only takes pieces from 0 to {count - 1}, as does --only-from")
+    wanted = ranges.mark(listed, count)
   }
 
   grid_size = manifest.rows * manifest.columns * manifest.piece_size
@@ -117,7 +139,7 @@ fn send_packets(edit link: Link, file: io.File, manifest: Manifest, only: Text?)
         if is_asked_for(only, manifest, grid, earlier.part) { was_sent(grid, earlier.part) }
       }
 
-      if wanted is not some(listed) or is_listed(packet, listed) { link.send(packet) }
+      if wanted is not some(marks) or is_listed(packet, marks) { link.send(packet) }
     }
   }
 }
@@ -143,10 +165,9 @@ fn describe(file: io.File, options: Options) -> Manifest {
   Manifest { checksum: hash.digest(), size, piece_size, rows, columns, name }
 }
 
-fn is_listed(packet: Packet, listed: [Range]) -> Bool {
+fn is_listed(packet: Packet, marks: [Bool]) -> Bool {
   :piece(cell) = packet.part else return false
-  number = packet.manifest.piece_number(packet.grid, cell)
-  listed.any(range => range.has(number))
+  marks[packet.manifest.piece_number(packet.grid, cell)]
 }
 
 // The server can't ask a sender to slow down, so the sender keeps its own pace.
