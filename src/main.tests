@@ -218,9 +218,17 @@ test "a piece that was rebuilt isn't replaced by a late copy" {
 }
 
 // A birthday search found these names in a few minutes, so a sender could too.
+fn two_with_one_id() -> (Sample, Sample) {
+  (sample("mnopqrstuvwxyzabc", "u5DFe1qDcM"), sample("efghijklmnopqrstu", "8ZmwtNGlgB"))
+}
+
+fn count_clashes_logged() -> Int {
+  (first, second) = two_with_one_id()
+  first.log_lines().count(line => line.contains(second.manifest.name))
+}
+
 test "a file whose id is taken by another is ignored, until that one is forgotten" {
-  first = sample("mnopqrstuvwxyzabc", "u5DFe1qDcM")
-  second = sample("efghijklmnopqrstu", "8ZmwtNGlgB")
+  (first, second) = two_with_one_id()
   expect first.id() == second.id()
   with_server(() => {
     first.resend([0])
@@ -235,6 +243,17 @@ test "a file whose id is taken by another is ignored, until that one is forgotte
     expect ask("forget {first.id()}") == "ok"
     second.send_all_but([])
     expect second.released() == second.contents
+  })
+}
+
+test "a file whose id is taken is logged once, with both names" {
+  (first, second) = two_with_one_id()
+  with_server(() => {
+    first.resend([0])
+    send_datagram("damaged")
+    for _ in 0..2 { second.send_all_but([]) }
+    expect first.status() == "receiving pieces=1/9 rebuilt=0 rejected=0"
+    expect ask("list").ends_with("ok 1") and count_clashes_logged() == 1
   })
 }
 
