@@ -257,6 +257,51 @@ test "a file whose id is taken is logged once, with both names" {
   })
 }
 
+type Holder = receiving | rejected | checking | released
+type Noise = quiet | damaged_datagram | unsaved_packet | failing_disk
+
+test "a clash is logged each minute, whatever holds the id and whatever else is wrong" {
+  (first, second) = two_with_one_id()
+  (holder, noise) = (each(Holder.all), each(Noise.all))
+  with_server(() => {
+    match holder {
+      :receiving => first.resend([0])
+      :rejected => Sample { ..first, contents: second.contents }.send_all_but([])
+      :checking => first.send_with_release_blocked()
+      :released => first.send_all_but([])
+    }
+
+    before = first.status()
+    if noise is :unsaved_packet | :failing_disk {
+      set_disk_fault(:error)
+      one_grid().resend([0])
+      if noise == :unsaved_packet { set_disk_fault(:ok) }
+    }
+
+    if noise == :damaged_datagram { send_datagram("damaged") }
+    for (pause, logged) in [(0s, 1), (50s, 1), (10s, 2)] {
+      wait(pause)
+      second.resend([0, 1])
+      expect count_clashes_logged() == logged
+    }
+
+    expect first.status() == before and second.status() == "unknown"
+  })
+}
+
+test "a clash doesn't silence the other warnings" {
+  (first, second) = two_with_one_id()
+  with_server(() => {
+    for file in [first, second] { file.resend([0]) }
+    send_datagram("damaged")
+    set_disk_fault(:full)
+    first.resend([1])
+    for warning in ["ignored a datagram", "dropped packets"] {
+      expect server_log(0).any(line => line.contains(warning))
+    }
+  })
+}
+
 test "a packet that can't be saved counts as lost" {
   file = one_grid()
   with_server(() => {
