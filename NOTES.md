@@ -21,7 +21,7 @@ None.
 - The list is for the packets that have been saved so far, so ask for it once the sender has finished. It's empty while a file is being checked.
 - A file of which no packet arrived isn't known at all, so the operator has to know what to expect.
 - The same file with another name or layout is another transfer.
-- An id is 8 bytes, so a sender can find two files that share one. If two transfers have the same id, the later one's packets are ignored until the first is forgotten.
+- An id is 8 bytes, so a sender can find two files that share one. If two transfers have the same id, the later one's packets are ignored until the first is forgotten. The log gives the id and both names, whatever the first one's phase. It reports at most one clash a minute, and other warnings don't count toward that.
 - The first copy of a packet is kept. One that's damaged or malformed counts as lost, and so does one that comes when the disk or the server can't take it, or isn't yet saved at a shutdown. The log reports damaged packets at most once a minute, and likewise those that it couldn't save.
 - At most 100 transfers are unfinished. Packets of further ones are dropped until one is released or forgotten. No unfinished transfer expires.
 - The 10,000 released transfers that began last are remembered, and so is the one that was released last. Their packets are ignored. To have such a file released again, forget it first.

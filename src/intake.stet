@@ -43,9 +43,9 @@ pub fn run(socket: net.Socket, data: Path) {
         while next_packet(socket, edit warnings) is some(packet) and queue.put(waiting, packet) {}
       },
       () => {
-        var warnings = Warnings {}
+        var drops = Warnings {}, clashes = Warnings {}
         while queue.pop_many(waiting, max_waiting_packets) is :ok(batch) {
-          save_batch(data, batch, edit warnings)
+          save_batch(data, batch, edit drops, edit clashes)
         }
       },
     )
@@ -66,11 +66,19 @@ fn next_packet(socket: net.Socket, edit warnings: Warnings) -> Packet? {
   }
 }
 
+// An id is short, so a sender could find two manifests that share one.
+data IdTaken { holder: Text }
+
 // Packets that can't be saved are as good as lost on the link, and will be on the operator's list.
-fn save_batch(data: Path, batch: [Packet], edit warnings: Warnings) {
+fn save_batch(data: Path, batch: [Packet], edit drops: Warnings, edit clashes: Warnings) {
   for manifest, packets in batch.group_by(packet => packet.manifest) {
     tasks.isolated(() => save_packets(data, manifest, packets)) catch e {
-      warnings.log("dropped packets of {manifest.id()} {manifest.name}: {e}")
+      id = manifest.id()
+      match e {
+        IdTaken(taken) =>
+          clashes.log("ignored {manifest.name}, since {taken.holder} has its id {id}")
+        else => drops.log("dropped packets of {id} {manifest.name}: {e}")
+      }
     }
 
     if not tasks.yield_now() { return }
@@ -96,9 +104,7 @@ fn save_packets(data: Path, manifest: Manifest, packets: [Packet]) {
 
   id = manifest.id()
   transfer = find_or_begin(manifest)
-
-  // An id is short, so a sender could find two manifests that share one.
-  if transfer.manifest != manifest { return }
+  if transfer.manifest != manifest { fail IdTaken { holder: transfer.manifest.name } }
   if transfer.phase != :receiving { return }
 
   file = spool.open(data, transfer.spool_name, manifest)
@@ -126,7 +132,10 @@ fn save_packets(data: Path, manifest: Manifest, packets: [Packet]) {
 fn find_or_begin(manifest: Manifest) -> Transfer {
   saved = database.state()
   id = manifest.id()
-  if not saved.needs_spool(id) and saved.transfers.get(id) is some(transfer) { return transfer }
+  if saved.transfers.get(id) is some(transfer) {
+    if transfer.manifest != manifest or not saved.needs_spool(id) { return transfer }
+  }
+
   database.change(rules.no_caller(), (state, tx) => state.begin(edit tx, manifest))
     else fail error.other("too many transfers are unfinished")
 }
