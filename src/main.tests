@@ -790,6 +790,40 @@ test "whatever fails as a spool is replaced, its pieces stay, and no draft is le
   })
 }
 
+fn big_txt() -> Sample { numbers_up_to(100_000, "big.txt") }
+
+// A crash during a sync leaves the spool a byte too long, so the next packet has it copied.
+fn restart_as_if_sync_was_cut_short() {
+  send_sigterm()
+  spooled = files_in("data/spool")[0]
+  main_host().edit_disk(disk => disk.files[spooled].push(0))
+  start([])
+}
+
+test "a spool that's copied keeps its pieces, wherever they are" {
+  file = big_txt()
+  with_server(() => {
+    file.resend(List.filled_by(491, piece => piece).filter(piece => piece is not (3 | 400)))
+    restart_as_if_sync_was_cut_short()
+    expect ask("missing 4a792be5054a03ab") == "3\n400\nok 2"
+    file.resend([3, 400])
+    expect file.status() == "released pieces=491/491 rebuilt=0 rejected=0"
+    expect file.released() == file.contents
+  })
+}
+
+test "a spool that's copied keeps its parity" {
+  file = big_txt()
+  with_server(() => {
+    // A square is lost from each grid. The second one's pieces follow 32 packets of parity.
+    file.send_all_but([0, 1, 16, 17, 288, 289, 304, 305])
+    restart_as_if_sync_was_cut_short()
+    file.resend(file.missing())
+    expect file.status() == "released pieces=491/491 rebuilt=6 rejected=0"
+    expect file.released() == file.contents
+  })
+}
+
 test "two senders and an operator can act at once" {
   files = [one_grid(), sample("ABCDEFGHIJKLMNOPQ")]
   with_server(() => {
