@@ -37,6 +37,10 @@ fn rewrite(data: Path, name: Str) {
   claim before io.rename(from, to, _) { path returned from and path returned to }
   claim if succeeds { io.File.write_at never failed }
 
+  // Only a finished copy of the spool takes its place.
+  claim before io.rename(from, to, is_durable) { is_durable and copy_sparsely(to, from) returned _ }
+  claim never uses files except [copy_sparsely, io.remove, io.rename]
+
   (spool, draft) = (path(data, name), path(data, name + draft_suffix))
   io.remove(draft)
   {
@@ -48,14 +52,55 @@ fn rewrite(data: Path, name: Str) {
   }
 }
 
+// The copy starts as zeros, so it needs only the chunks that have something else.
 fn copy_sparsely(from: Path, to: Path) {
   claim if succeeds { io.File.write_at never failed }
+  claim never uses files except [
+    files.read,
+    io.create_new,
+    io.File.resize,
+    io.File.write_at,
+    io.File.sync,
+    io.File.close,
+  ]
+
+  // Before anything is written, the copy is made as long as the original.
+  claim before io.File.resize(file, size) {
+    file.name == to.display() and io.File.write_at never called and every contents: List<u8> {
+      if io.holds(from.display(), contents) { size == contents.size }
+    }
+  }
+
+  // Whatever is written is what the original has in that place.
+  claim before io.File.write_at(file, at, bytes) {
+    file.name == to.display() and every contents: List<u8> {
+      if io.holds(from.display(), contents) { appears_at(contents, bytes, at) }
+    }
+  }
+
+  // Every byte that isn't zero is written, and then synced.
+  claim every contents: List<u8> {
+    if succeeds and io.holds(from.display(), contents) {
+      every place, byte in contents { byte == 0 or was_written(place) }
+    }
+  }
+
+  claim if succeeds {
+    io.File.resize returned _ and after io.File.write_at returned _ { io.File.sync returned _ }
+  }
 
   original = io.open(from)
   size = original.size()
   copied = io.create_new(to, none)
   copied.resize(size)
   for at in 0..size by chunk_size {
+    invariant every contents: List<u8> {
+      if io.holds(from.display(), contents) {
+        size == contents.size
+          and every place in 0..min(at, size) { contents[place] == 0 or was_written(place) }
+      }
+    }
+
     chunk = original.read_exact(at, min(chunk_size, size - at)) else fail original.error(:invalid)
     if chunk.any(byte => byte != 0) { copied.write_at(at, chunk) }
     if not tasks.yield_now() { fail copied.error(:canceled) }
@@ -63,6 +108,10 @@ fn copy_sparsely(from: Path, to: Path) {
 
   copied.sync()
   copied.close()
+}
+
+spec fn was_written(place: Int) -> Bool {
+  any io.File.write_at(_, at, bytes) returned _ { at <= place < at + bytes.size }
 }
 
 fn full_size(manifest: Manifest) -> Int {
