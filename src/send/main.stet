@@ -127,6 +127,7 @@ fn send_packets(edit link: Link, file: io.File, manifest: Manifest, only: Text?)
       fail error.other("the file is still growing, or isn't an ordinary file")
     }
 
+    // What was read is this grid's part of the file, so the packets that are cut from it are right.
     prove every contents: List<u8> {
       if io.holds(file.name, contents) and contents.size == manifest.size {
         cutting.is_cut_from(manifest, contents, grid, bytes)
