@@ -9,11 +9,15 @@ None.
 3. Resending the listed pieces completes the file, if the packets are the sender's own. Otherwise the checksum fails, and the next list is the whole file.
 4. No piece on the list could be left out.
 5. A file is released only after its checksum matches, and never in part.
-6. A piece that the operator has been told is here stays here, wherever in the file it is, even through a crash or a power cut. Only a wrong checksum or a `forget` drops it.
+6. A piece that the operator has been told is here stays here, wherever in the file it is, even through a crash or a power cut. Only a wrong checksum, a `forget` or a folder's refusal drops it.
 7. Once `forget` has answered `ok`, that transfer releases nothing more and can't disturb a new sending of the file. A file that's already released stays.
 8. A list from a file sends just the pieces that it names, or nothing if any of it is bad.
+9. A folder is released whole, with exactly what was sent, or not at all, even through a crash, a power cut or a full disk.
+10. Nothing that a sender puts in a folder can create, change or remove anything outside that folder.
+11. An unchanged folder always has the same id and pieces, so its list finishes it.
 
 ## Other rules
+- A folder is one transfer, of its packed form. What's said here of a file's pieces, list, checksum and limits goes for that form too.
 - Anyone on the link may send, and so deliver a file or spoil one that's on its way. A checksum shows only that a file is whole, and not who made it.
 - There's no parity for the parity.
 - A wrong checksum drops every piece, since nothing shows which one is bad.
@@ -23,15 +27,22 @@ None.
 - The same file with another name or layout is another transfer.
 - An id is 8 bytes, so a sender can find two files that share one. If two transfers have the same id, the later one's packets are ignored until the first is forgotten. The log gives the id and both names, whatever the first one's phase. It reports at most one clash a minute, and other warnings don't count toward that.
 - The first copy of a packet is kept. One that's damaged or malformed counts as lost, and so does one that comes when the disk or the server can't take it, or isn't yet saved at a shutdown. The log reports damaged packets at most once a minute, and likewise those that it couldn't save.
-- At most 100 transfers are unfinished. Packets of further ones are dropped until one is released or forgotten. No unfinished transfer expires.
-- The 10,000 released transfers that began last are remembered, and so is the one that was released last. Their packets are ignored. To have such a file released again, forget it first.
+- At most 100 transfers are unfinished. Packets of further ones are dropped until one is released, refused or forgotten. No unfinished transfer expires.
+- The 10,000 released or refused transfers that began last are remembered, and so is the one that ended last. Their packets are ignored. To have such a file released again, forget it first.
 - A transfer that's `checking` can be forgotten once a try to release it has failed, even after a restart or on a full disk, but not while another try is running. A try that a shutdown or a crash cuts short hasn't failed. If the disk can't save that a try failed, the next try to fail counts instead. A `forget` that can't itself be saved gets `error try-later`.
-- A forgotten transfer's pieces and any staged copy leave the disk at the next sweep, which runs every 10 seconds. It removes whatever no transfer needs from `DATA/spool` and `DATA/staging`, and logs what it can't.
+- A forgotten or refused transfer's pieces and any staged copy leave the disk at the next sweep, which runs every 10 seconds. It removes whatever no transfer needs from `DATA/spool` and `DATA/staging`, and logs what it can't. In `DATA/staging` that includes whole folders.
 - A release needs room for a second copy of the file. If the disk fails or fills, that copy is removed, and it's tried again until it works or is forgotten. Each failed try is logged, with the transfer's id, its name and the reason. After a crash, the same file may be put in place twice.
 - If a sync of a transfer's pieces fails or a crash interrupts it, or a power cut soon follows it, they're copied to a new file when its next packet comes. That needs room for the copy. No packets are saved meanwhile, which can be 20 seconds for 4 GiB.
-- The server never removes a released file.
+- The server never removes a released file or folder.
+- A folder's form is only judged once its checksum matches. If it then breaks a rule, the transfer is `refused`, and its id, its name and the reason are logged once.
+- Whatever is already in a folder's place is never changed. If it has exactly the form's entries and bytes, the transfer is `released`, and otherwise the try fails. Whether a file's owner may run it counts, but its other permissions and its times don't. A link never matches.
+- A file and a folder with the same name and checksum, such as two empty ones, are two transfers with one place. The later one's tries fail until the first is moved away.
+- A folder that isn't released leaves nothing in `DATA/released`, not even its checksum's folder.
 - `--inside` has to be one IP address, or `localhost`. A wildcard or another name, such as `0`, could let the outside get replies. It may share the IP address of `--outside`. What the machine itself sends, such as ARP or ICMP, is up to its firewall and the link.
 - `--only-from` takes what `--only` does, at any length. A list may be in any order, and a piece that it names twice is sent once. An empty one sends nothing. A file that can't be read, or has a bad word, gives exit 1, and giving both options gives exit 2.
 - Resending scattered pieces takes no longer than sending the whole file, though the sender still reads all of it.
 - The sender carries on if the network reports that a packet wasn't delivered, and fails if one can't leave the machine.
 - The sender fails if a file has grown by the time it reads the last grid, or is longer than its size says, as a device is. It can't tell that a file will grow later, so send only finished ones.
+- The sender follows a link that's given as the folder itself, but none below it. Two names for one file are sent as two files.
+- The sender fails if an entry of a folder has vanished, or a file has changed size, at any time before it finishes. If that's before it reads the last grid, it holds that grid back. It doesn't notice an entry that's added after it has listed the folder.
+- With `--id`, the sender sends nothing unless the transfer has that id. Another id gives exit 1 and both ids, and an ID that isn't 16 lowercase hex digits gives exit 2.
