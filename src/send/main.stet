@@ -1,4 +1,4 @@
-// send FILE --to HOST:PORT [--only "3 17-20" | --only-from LIST]
+// send FILE --to HOST:PORT [--only "3 17-20" | --only-from LIST] [--id ID]
 //
 // The outside end of the link. It sends a file, or just the pieces on an operator's list, and
 // expects no reply.
@@ -23,11 +23,16 @@ const max_tries = 100  // for one packet
 
 type Rate = Int where 1 <= it <= 100_000
 
+type Id = Text
+  where it.size == 16 and it.bytes.all(c => c is '0'..='9' | 'a'..='f'),
+    "has to be 16 lowercase hex digits"
+
 data Options {
   file: cli.File,
   to: settings.Peer,             // the server's outside port
   only: Text?,                   // the pieces to resend, with the same layout as the first time
   only_from: cli.File?,          // a file that has such a list, of any length
+  id: Id?,                       // send nothing unless the transfer has this id
   piece_size: PieceSize = 1200,  // the bytes of the file in each packet
   rows: Side = 16,               // the rows in each grid
   columns: Side = 16,            // the columns in each grid
@@ -56,9 +61,16 @@ fn send(options: Options) {
     }
   }
 
+  // With --id, nothing is sent of any other transfer.
+  claim before Link.send(_, packet) { options.id is not some(id) or packet.manifest.id() == id }
+
   only = if options.only_from is some(named) { io.read_text(named.path()) } else { options.only }
   file = io.open(options.file.path())
   manifest = describe(file, options)
+  if options.id is some(id) and manifest.id() != id {
+    fail error.other("its id is {manifest.id()}, not {id}, so its contents, name or layout differ")
+  }
+
   :ok(socket) =
     Udp.connect(options.to.host, options.to.port) else fail error.other("can't reach that address")
   var link = Link { socket, rate: options.rate, next_turn: Clock.monotonic() }

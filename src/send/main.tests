@@ -149,6 +149,31 @@ test "nothing is sent if a list is given in both ways" {
   })
 }
 
+test "a file is sent as usual if it has the id that's given" {
+  with_list("", () => {
+    result = run_command("{numbers_to_server} --id 89507a20b27d04fb")
+    expect result.exit_code == 0 and result.stdout == "89507a20b27d04fb 38 packets\n"
+    expect pieces_arrived().size == 38
+  })
+}
+
+test "nothing is sent of a file that has another id, and both are given" {
+  only = each("", "--only 3", "--only-from list")
+  with_list("", () => {
+    result = run_command("{numbers_to_server} --id 0123456789abcdef {only}")
+    expect result.exit_code == 1 and pieces_arrived().is_empty()
+    expect result.stderr.contains("0123456789abcdef") and result.stderr.contains("89507a20b27d04fb")
+  })
+}
+
+test "an id has to be 16 lowercase hex digits" {
+  id = each("''", "8950", "89507A20B27D04FB", "89507a20b27d04fg", "89507a20b27d04fb0")
+  with_list("", () => {
+    expect run_command("{numbers_to_server} --id {id}").exit_code == 2
+    expect pieces_arrived().is_empty()
+  })
+}
+
 // At this pace, each piece takes 66 ms.
 const slow_layout = "--to 127.0.0.1:7000 --piece-size 8192 --rows 1 --columns 2 --rate 1"
 
