@@ -15,7 +15,12 @@ pub type Side = Int where 1 <= it <= max_side
 pub type GridNumber = Int where 0 <= it < max_grids
 
 // A name comes from outside, and ends up in a path, a log and an operator's terminal.
-pub type FileName = Text where is_file_name(it)
+pub type Name = Text where is_name(it)
+
+// A folder's name has a slash after it.
+pub fn is_name(name: Str) -> Bool {
+  name.size <= max_name_size and is_file_name(name.trim_suffix("/"))
+}
 
 pub fn is_file_name(name: Str) -> Bool {
   1 <= name.size <= max_name_size
@@ -24,12 +29,12 @@ pub fn is_file_name(name: Str) -> Bool {
 }
 
 pub data Manifest {
-  checksum: [u8; 32],  // the SHA-256 of the whole file
+  checksum: [u8; 32],  // the SHA-256 of the whole file, or of a folder's packed form
   size: FileSize,
   piece_size: PieceSize,
   rows: Side,
   columns: Side,
-  name: FileName,
+  name: Name,
 } where fits_in_max_grids(size, piece_size, rows, columns)
 
 pub fn fits_in_max_grids(size: FileSize, piece_size: PieceSize, rows: Side, columns: Side) -> Bool {
@@ -71,15 +76,18 @@ pub fn Manifest.read(edit input: cursor.Cursor) -> Manifest? {
   columns = try Side.of(input.u8())
   name_size = input.u8()
   name = try input.bytes(name_size).utf8()
-  if not is_file_name(name) or not fits_in_max_grids(size, piece_size, rows, columns) {
-    return none
-  }
+  if not is_name(name) or not fits_in_max_grids(size, piece_size, rows, columns) { return none }
 
   Manifest { checksum, size, piece_size, rows, columns, name }
 }
 
 // The short name that an operator knows a transfer by.
 pub fn Manifest.id(self) -> Text { codec.hex(sha256.sha256(@encode())[..8]) }
+
+pub fn Manifest.is_folder(self) -> Bool { @name.ends_with("/") }
+
+// The name that it has on disk.
+pub fn Manifest.bare_name(self) -> Str { @name.trim_suffix("/") }
 
 // ## Layout
 // Pieces are numbered from 0, and fill one grid after another, row by row. Only the last grid can

@@ -5,6 +5,13 @@ test "a name can't leave its folder, hide, pass for an option or upset a termina
   )
 }
 
+test "a folder's name has one slash, which counts toward its length" {
+  expect is_name(each("a", "a/", "n".repeat(200), "n".repeat(199) + "/"))
+  expect not is_name(
+    each("/", "./", "../", "-a/", "a//", "/a", "a/b", "a/b/", "n".repeat(200) + "/")
+  )
+}
+
 test "the grids hold each of a file's bytes once, and in order" {
   manifest = Manifest {
     checksum: [0; 32],

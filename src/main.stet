@@ -12,6 +12,7 @@ import tasks
 import server/config
 import server/listener
 import server/saved_state
+import ./folders
 import ./intake
 import ./operator
 import ./release
@@ -45,6 +46,12 @@ claim never uses files except [
   io.File.close,
   io.remove,
   io.rename,
+  io.remove_tree,
+  io.rename_new,
+  io.Folder.open_or_create,
+  io.Folder.make_folders,
+  io.Folder.create_new,
+  io.Folder.sync_tree,
 ]
 
 // It writes, moves and removes only spools and staged copies. So a file gets into the released
@@ -65,6 +72,14 @@ claim before io.create_new(path, _) {
 claim before io.remove(path, _) {
   spool.path returned path or release.staged_path returned path
 }
+
+// Likewise, a folder gets there only by the move that checks it, and that move replaces nothing.
+claim never uses io.rename_new except [folders.move_if_whole]
+claim never uses folders.move_if_whole except [folders.release]
+claim never uses io.Folder.open_or_create except [folders.unpack]
+claim never uses io.Folder.create_new except [folders.unpack]
+claim never uses io.Folder.make_folders except [folders.unpack]
+claim before io.remove_tree(path, _) { release.staged_path returned path }
 
 data Options is cli.Cli {
   outside: net.Address,  // where the sender's packets arrive, by UDP

@@ -1,5 +1,6 @@
 // These tests run the real main on a simulated network, disk and clock.
 import codec
+import file_details
 import sha256
 import tasks
 import server/scenarios {
@@ -10,6 +11,7 @@ import server/scenarios {
 import /share/cutting
 import /share/manifest { Manifest }
 import /share/packet
+import /share/samples { tools_checksum, tools_form }
 import ./state { max_unfinished }
 
 with scenarios
@@ -865,5 +867,116 @@ test "the operator's port can be opened on one address, or on localhost" {
     wait(5s)
     server.signal(:term)
     expect server.wait_for_exit(5s) == 0 and server.stdout().starts_with("listening on")
+  })
+}
+
+// ## Folders
+
+fn tools() -> Sample { laid_out(tools_form(), "tools/", 1200, 16, 16) }
+
+// It's one piece, so that a simulation's faults fall on its release.
+fn small_folder(name: Str = "kit/") -> Sample {
+  laid_out("d 0 a\nx 2 a/b\nhif 3 c\nbye", name, 1200, 16, 16)
+}
+
+fn Sample.place(self) -> Path {
+  "data/released/{codec.hex(@manifest.checksum)}/{@manifest.bare_name()}"
+}
+
+// Packs the released folder, if it's there, with none of the program's code. It also checks that
+// only the server's user has access.
+fn Sample.released_form(self) -> Text? {
+  main_host().run_function(() => form_at(@place()) catch e { panic("{e}") })
+}
+
+fn form_at(top: Path) -> Text? {
+  expect (try file_details.metadata(top, false)).mode == 0o700
+  var form = ""
+  for entry in io.walk(top, _ => true).sorted_by(entry => entry.name) {
+    mode = file_details.metadata(entry.path, false)?.mode
+    match (entry.stat.kind, mode) {
+      (:folder, some(0o700)) => form.add("d 0 {entry.name}\n")
+      (:file, some(0o700)) =>
+        form.add("x {entry.stat.size} {entry.name}\n{io.read_text(entry.path)}")
+      (:file, some(0o600)) =>
+        form.add("f {entry.stat.size} {entry.name}\n{io.read_text(entry.path)}")
+      else => expect false
+    }
+  }
+
+  form
+}
+
+fn names_in(folder: Path) -> List<Text> {
+  main_host().run_function(() => io.list_names(folder) catch e { panic("{e}") })
+}
+
+fn has_no_leftovers() -> Bool {
+  names_in("data/spool").is_empty() and names_in("data/staging").is_empty()
+}
+
+test "a folder is released with just its entries" {
+  folder = tools()
+  with_server(() => {
+    folder.send_all_but([])
+    expect ask("list")
+      == "8fd91ef597ecc4ec tools/ released pieces=21/21 rebuilt=0 rejected=0 size=24041"
+        + " piece-size=1200 rows=16 columns=16 sha256={tools_checksum}\nok 1"
+    expect folder.released_form() == folder.contents and folder.log_lines().size == 1
+    wait(sweep_interval)
+    expect has_no_leftovers()
+  })
+}
+
+test "an empty folder is released as one" {
+  folder = laid_out("", "none/", 1200, 16, 16)
+  with_server(() => {
+    folder.send_all_but([])
+    expect ask("list").starts_with("3ac43e1a0f21f859 none/ released")
+    expect folder.released_form() == ""
+  })
+}
+
+test "a folder has one list, which finishes it after a restart" {
+  folder = tools()
+  with_server(() => {
+    folder.resend([0, 1, 2, 4] + List.filled_by(12, at => 9 + at))
+    expect names_in("data/released").is_empty()
+    start([])
+    expect ask("missing 8fd91ef597ecc4ec") == "3 5-8\nok 5"
+    folder.resend([3, 5, 6, 7, 8])
+    expect folder.released_form() == folder.contents
+  })
+}
+
+test "a folder with the wrong checksum isn't released, and can then be sent again" {
+  folder = tools()
+  start = 1200 * each(10, 0)  // Without piece 0, it isn't a form at all.
+  spoiled = folder.contents[..start] + "\0".repeat(1200) + folder.contents[start + 1200..]
+  with_server(() => {
+    Sample { ..folder, contents: spoiled }.resend(List.filled_by(21, piece => piece))
+    expect folder.status() == "receiving pieces=0/21 rebuilt=0 rejected=1"
+    expect names_in("data/released").is_empty() and ask("missing {folder.id()}") == "0-20\nok 21"
+    folder.resend(folder.missing())
+    expect folder.released_form() == folder.contents
+  })
+}
+
+test "folders and a file with one checksum are released side by side, even at once" {
+  (first, second, file) = (small_folder(), small_folder("twin/"), small_folder("form"))
+  with_server(() => {
+    simulate(only: [], () => {
+      tasks.each_index(3, task => {
+        udp_connect_to("sender-{task}", 7000)
+        send_datagram([first, second, file][task].datagrams()[0], "sender-{task}")
+      })
+
+      wait(5s)
+    })
+
+    expect first.released_form() == first.contents and second.released_form() == first.contents
+    expect file.released() == file.contents
+    wait(sweep_interval)
+    expect has_no_leftovers()
   })
 }

@@ -9,8 +9,9 @@ import server/rules
 import server/slots
 import server/store
 import /share/manifest { Manifest }
+import ./folders
 import ./spool
-import ./state { database, Forgetting, Releases, State, Verdict, max_unfinished }
+import ./state { database, Forgetting, Releases, State, Transfer, Verdict, max_unfinished }
 
 const chunk_size = 64 << 10
 
@@ -61,11 +62,16 @@ fn try_release(data: Path, id: Str) -> Verdict {
     fail error.other("it has been forgotten")
   }
 
-  tasks.isolated(() => release(data, transfer.spool_name, transfer.manifest)) catch e {
+  Transfer { spool_name, manifest, .. } = transfer
+  tasks.isolated(() => if manifest.is_folder() {
+    folders.release(data, spool_name, manifest)
+  } else {
+    release(data, spool_name, manifest)
+  }) catch e {
     // A try that a shutdown cuts short hasn't failed.
     if tasks.cancel_reason() is none | some(:timed_out) {
       as_cleanup(() => note_failed_try(id)) catch _ {}  // If this fails too, the next try notes it.
-      Log.line("couldn't release {id} {transfer.manifest.name}: {e}")
+      Log.line("couldn't release {id} {manifest.name}: {e}")
     }
 
     fail error.other("{e}")
@@ -114,14 +120,14 @@ pub fn release(data: Path, spool_name: Str, manifest: Manifest) -> Verdict {
 
 fn staging_folder(data: Path) -> Path { "{data}/staging" }
 
-fn staged_path(data: Path, spool_name: Str) -> Path { "{staging_folder(data)}/{spool_name}" }
+pub fn staged_path(data: Path, spool_name: Str) -> Path { "{staging_folder(data)}/{spool_name}" }
 
 // Removes each staged copy that has outlasted its transfer, whatever becomes of the others.
 pub fn sweep(data: Path) {
   claim after io.list_names(_) returned names {
     after State.spool_names(_) returned in_use {
       every name in names {
-        in_use.has(name) or io.remove(staged_path(data, name)) called
+        in_use.has(name) or io.remove_tree(staged_path(data, name)) called
       }
     }
   }
@@ -131,13 +137,15 @@ pub fn sweep(data: Path) {
   in_use = database.state().spool_names()
   for name in names {
     if not in_use.has(name) {
-      io.remove(staged_path(data, name)) catch e { Log.line("couldn't remove a staged copy: {e}") }
+      io.remove_tree(staged_path(data, name)) catch e {
+        Log.line("couldn't remove a staged copy: {e}")
+      }
     }
   }
 }
 
-// The only way into the released folder (see the claims in main.stet). A file's folder is named
-// after its checksum, so a release never replaces different contents.
+// A file's only way into the released folder (see the claims in main.stet). A file's folder is
+// named after its checksum, so a release never replaces different contents.
 fn move_if_whole(data: Path, staged: Path, manifest: Manifest) -> Bool {
   // Nothing here can change the file between its check and its move.
   claim never uses files except [files.read, io.make_folders, io.rename]

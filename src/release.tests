@@ -1,3 +1,4 @@
+import file_details
 import system { FakeDisk, FakeEnv, FakeLog }
 import server/saved_state
 import /share/grid { Cell }
@@ -135,7 +136,11 @@ test "a sweep takes the stray copies that it can, and not one that's in use" {
   with saved_state.Store = database.open_in("data/store") {
     begin_blocked_release()
     in_use = database.state().spool_names()[0]
-    for name in [".snapshot/hourly", "stray", in_use] { Fs.files["data/staging/{name}"] = [] }
+    for name in [".snapshot/hourly", "stray", "tree/a/b", "{in_use}/a"] {
+      Fs.files["data/staging/{name}"] = []
+    }
+
+    file_details.chmod("data/staging/.snapshot", 0o500)
     sweep("data")
     expect io.list_names("data/staging") == [".snapshot", in_use]
   }
