@@ -24,8 +24,14 @@ pub fn release(data: Path, spool_name: Str, manifest: Manifest) -> Verdict {
   form = io.open(spooled)
   outline = Outline.read(manifest.size, (at, size) => read_part(form, at, size))
 
+  // After a crash or a `forget`, it may be there already.
+  if io.exists(path_in(checksum_folder(data, manifest), manifest)) {
+    adopt(data, manifest)
+    return :released
+  }
+
   {
-    unpack(form, outline, staged, manifest.bare_name())
+    unpack(form, outline, path_in(staged, manifest))
     move_if_whole(data, staged, manifest)
   } catch e {
     as_cleanup(() => io.remove_tree(staged)) catch _ {}  // If this fails too, the next try does it.
@@ -34,6 +40,12 @@ pub fn release(data: Path, spool_name: Str, manifest: Manifest) -> Verdict {
 
   :released
 }
+
+fn checksum_folder(data: Path, manifest: Manifest) -> Path {
+  "{data}/released/{codec.hex(manifest.checksum)}"
+}
+
+fn path_in(parent: Path, manifest: Manifest) -> Path { "{parent}/{manifest.bare_name()}" }
 
 // Another program may have removed or shortened the spool.
 fn is_whole(spooled: Path, manifest: Manifest) -> Bool {
@@ -54,10 +66,9 @@ fn read_part(form: io.File, at: Size, size: Size) -> List<u8> {
   form.read_exact(at, size) else fail form.error(:changed)
 }
 
-// Makes the folder `name` in `staged`. A sender's paths go only to an `io.Folder`, which can't be
-// led out of its folder.
-fn unpack(form: io.File, outline: Outline, staged: Path, name: Str) {
-  top = io.Folder.open_or_create("{staged}/{name}")
+// A sender's paths go only to an `io.Folder`, which can't be led out of its folder.
+fn unpack(form: io.File, outline: Outline, to: Path) {
+  top = io.Folder.open_or_create(to)
   for number, entry in outline.entries {
     if entry.kind == :folder {
       top.make_folders(name_on_disk(entry), durable: false)
@@ -82,19 +93,32 @@ fn write_file(top: io.Folder, entry: Entry, form: io.File, start: Size) {
 }
 
 fn move_if_whole(data: Path, staged: Path, manifest: Manifest) {
-  unpacked: Path = "{staged}/{manifest.bare_name()}"
+  unpacked = path_in(staged, manifest)
   if not has_form(unpacked, manifest) { fail error.other("the disk didn't keep what was unpacked") }
 
   // `staged` becomes the checksum's folder, so that a try which ends early leaves no empty one.
-  folder: Path = "{data}/released/{codec.hex(manifest.checksum)}"
+  folder = checksum_folder(data, manifest)
   io.make_folders("{data}/released")
   io.rename_new(staged, folder) catch io.Error { reason: :exists, .. } {
     io.make_folders(folder)  // Whatever made it may have crashed before its name was synced.
-    io.rename_new(unpacked, "{folder}/{manifest.bare_name()}")
+    io.rename_new(unpacked, path_in(folder, manifest))
   }
 }
 
+// Takes what's in the folder's place for its release, or fails if that's anything else.
+fn adopt(data: Path, manifest: Manifest) {
+  folder = checksum_folder(data, manifest)
+  place = path_in(folder, manifest)
+  if not has_form(place, manifest) { fail error.other("something else is already in its place") }
+
+  // A crash may have come between its move and the syncs.
+  io.sync_tree(place)
+  io.sync_parent(place)
+  io.sync_parent(folder)
+}
+
 fn has_form(path: Path, manifest: Manifest) -> Bool {
+  if io.stat_no_follow(path)?.kind != :folder { return false }
   tree = Tree.open(path)
   tree.outline.size == manifest.size and tree.checksum() == manifest.checksum
 }

@@ -48,6 +48,8 @@ claim never uses files except [
   io.rename,
   io.remove_tree,
   io.rename_new,
+  io.sync_tree,
+  io.sync_parent,
   io.Folder.open_or_create,
   io.Folder.make_folders,
   io.Folder.create_new,

@@ -980,3 +980,111 @@ test "folders and a file with one checksum are released side by side, even at on
     expect has_no_leftovers()
   })
 }
+
+fn on_disk(change: fn() fails io.Error) {
+  main_host().run_function(() => change() catch e { panic("{e}") })
+}
+
+// Describes what's at a path and below it, so that any change there shows.
+fn stats_at(top: Path) -> List<(Text, io.Stat)> {
+  var stats = List<(Text, io.Stat)>()
+  on_disk(() => {
+    stat = io.stat_no_follow(top) else panic("nothing is there")
+    stats.push(("", stat))
+    if stat.kind == :folder {
+      stats.append(io.walk(top, _ => true).map(it => (it.name, it.stat)))
+    }
+  })
+
+  stats
+}
+
+fn Sample.release_and_forget(self) {
+  @send_all_but([])
+  expect @status().starts_with("released") and ask("forget {@id()}") == "ok"
+}
+
+test "a folder that's already in its place is released without being touched" {
+  folder = tools()
+  with_server(() => {
+    folder.release_and_forget()
+    before = stats_at(folder.place())
+    folder.send_all_but([])
+    expect folder.status() == "released pieces=21/21 rebuilt=0 rejected=0"
+    expect stats_at(folder.place()) == before
+  })
+}
+
+test "a wrong checksum counts even if the folder is already in its place" {
+  folder = small_folder()
+  with_server(() => {
+    folder.release_and_forget()
+    Sample { ..folder, contents: folder.contents.replace("bye", "BYE") }.resend([0])
+    expect folder.status() == "receiving pieces=0/1 rebuilt=0 rejected=1"
+  })
+}
+
+type Difference =
+  | file_gone
+  | folder_gone
+  | extra_folder
+  | other_bytes
+  | cannot_run
+  | link_within
+  | bad_name
+  | emptied
+  | file_instead
+  | link_instead
+
+fn make_difference(top: Path, difference: Difference) {
+  match difference {
+    :file_gone => io.remove("{top}/.npmrc")
+    :folder_gone => io.remove("{top}/empty")
+    :extra_folder => io.make_folders("{top}/empty/extra")
+    :other_bytes => io.save("{top}/.npmrc", "a=2\n")
+    :cannot_run => file_details.chmod("{top}/bin/run", 0o600)
+    :link_within => file_details.make_symlink("bin", "{top}/latest")
+    :bad_name => io.save("{top}/a\nb", "")
+    :emptied => for name in io.list_names(top) { io.remove_tree("{top}/{name}") }
+    :file_instead => {
+      io.remove_tree(top)
+      io.save(top, tools_form())
+    }
+    :link_instead => {
+      io.rename(top, "data/released/{tools_checksum}/same")
+      file_details.make_symlink("same", top)
+    }
+  }
+}
+
+test "anything else in a folder's place is left alone, and holds it up until it's moved" {
+  (folder, difference) = (tools(), each(Difference.all))
+  with_server(() => {
+    folder.release_and_forget()
+    on_disk(() => make_difference(folder.place(), difference))
+    before = stats_at(folder.place())
+    folder.send_all_but([])
+    wait(10s)
+    expect folder.status().starts_with("checking") and stats_at(folder.place()) == before
+    expect folder.log_lines().count(line => line.contains("couldn't release")) == 3
+
+    on_disk(() => io.rename(folder.place(), "data/away"))
+    wait(1m)
+    expect folder.status() == "released pieces=21/21 rebuilt=0 rejected=0"
+    expect folder.released_form() == folder.contents and has_no_leftovers()
+  })
+}
+
+test "of an empty file and an empty folder with one name, the later can only be forgotten" {
+  (first, second) = each(("none", "none/"), ("none/", "none"))
+  (earlier, later) = (laid_out("", first, 1200, 16, 16), laid_out("", second, 1200, 16, 16))
+  with_server(() => {
+    earlier.resend([0])
+    before = stats_at(earlier.place())
+    later.resend([0])
+    wait(2s)
+    expect later.status().starts_with("checking") and ask("forget {later.id()}") == "ok"
+    wait(sweep_interval)
+    expect stats_at(earlier.place()) == before and has_no_leftovers()
+  })
+}
