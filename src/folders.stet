@@ -6,7 +6,7 @@ import io
 import sha256
 import tasks
 import /share/manifest { Manifest }
-import /share/packing { Entry, Outline }
+import /share/packing { Entry, Flaw, Outline }
 import /share/tree { Tree, name_on_disk }
 import ./release { staged_path }
 import ./spool
@@ -22,7 +22,9 @@ pub fn release(data: Path, spool_name: Str, manifest: Manifest) -> Verdict {
   spooled = spool.path(data, spool_name)
   if not is_whole(spooled, manifest) { return :rejected }
   form = io.open(spooled)
-  outline = Outline.read(manifest.size, (at, size) => read_part(form, at, size))
+  outline = Outline.read(manifest.size, (at, size) => read_part(form, at, size)) catch Flaw(flaw) {
+    return :refused(flaw)
+  }
 
   // After a crash or a `forget`, it may be there already.
   if io.exists(path_in(checksum_folder(data, manifest), manifest)) {

@@ -1088,3 +1088,48 @@ test "of an empty file and an empty folder with one name, the later can only be 
     expect stats_at(earlier.place()) == before and has_no_leftovers()
   })
 }
+
+// Each form is given with a word from the reason for its refusal.
+fn bad_folders() -> List<(Sample, Text)> {
+  forms: List<(Text, Text)> = [
+    ("f 1 ../a\nx", "isn't allowed"),
+    ("f 1 /a\nx", "isn't allowed"),
+    ("f 1 a/b\nx", "earlier folder"),
+    ("f 0 a\nf 1 a/b\nx", "earlier folder"),
+    ("f 1 a\nxf 1 a\ny", "repeated"),
+    ("f 1 b\nxf 1 a\ny", "out of order"),
+    ("f 1 a\nxf 2 b\ny", "ends within"),
+    ("f 01 a\nx", "byte 0"),
+    ("l 1 a\nx", "byte 0"),
+  ]
+  forms.map(((form, reason)) => (laid_out(form, "bad/", 1200, 16, 16), reason))
+}
+
+const refused = "refused pieces=1/1 rebuilt=0 rejected=0"
+
+test "a form that breaks the rules is refused for good, and logged once" {
+  with_server(() => {
+    for (folder, _) in bad_folders() { folder.send_all_but([]) }
+    for (folder, _) in bad_folders() { expect folder.status() == refused }
+    start([])
+    first = copy bad_folders()[0].0
+    first.send_all_but([])
+    expect ask("missing da0508e79defb197") == "ok 0"
+    for (folder, reason) in bad_folders() {
+      expect folder.status() == refused
+      expect folder.log_lines() is [line] and line.contains(reason)
+    }
+
+    expect ask("forget da0508e79defb197") == "ok" and first.status() == "unknown"
+    wait(1m)
+    expect names_in("data/released").is_empty() and has_no_leftovers()
+  })
+}
+
+test "a refused path can't put anything of its own in the log" {
+  folder = laid_out("f 0 a\r\u{1b}[2J\n", "bad/", 1200, 16, 16)
+  with_server(() => {
+    folder.resend([0])
+    expect folder.log_lines() is [line] and line.trim_end().bytes.all(byte => byte >= 32)
+  })
+}

@@ -3,14 +3,16 @@ import server/jobs
 import server/saved_state { Tx }
 import server/store
 import /share/manifest { GridNumber, Manifest }
+import /share/packing { Flaw }
 import ./arrivals { Arrivals }
 
 pub const max_unfinished = 100
 const max_released = 10_000
 
 // A transfer is `checking` from when it has every piece until its checksum has been compared.
-pub type Phase = receiving | checking | released
-pub type Verdict = released | rejected
+// A folder is `refused` if that matched, but its form breaks the rules.
+pub type Phase = receiving | checking | released | refused
+pub type Verdict = released | rejected | refused(Flaw)
 
 pub data Transfer {
   manifest: Manifest,
@@ -23,13 +25,14 @@ pub data Transfer {
   has_failed: Bool = false,  // whether a try to release it has failed, since it began `checking`
 }
 
+// `released` has the refused transfers too, which are remembered in the same way.
 pub data TransferIndexes { unfinished: store.Index<Moment>, released: store.Index<Moment> }
 
 pub TransferIndexes is store.Indexes<Text, Transfer> {
   fn add_keys(edit self, _id: Text, transfer: Transfer) {
     match transfer.phase {
       :receiving | :checking => @unfinished.add(transfer.began)
-      :released => @released.add(transfer.began)
+      :released | :refused => @released.add(transfer.began)
     }
   }
 }
@@ -107,8 +110,8 @@ fn may_follow(was: Phase?, now: Phase?) -> Bool {
   match (was, now) {
     (none, some(:receiving)) => true
     (some(:receiving), some(:checking) | none) => true
-    (some(:checking), some(:released) | some(:receiving) | none) => true
-    (some(:released), none) => true
+    (some(:checking), some(:released | :refused | :receiving) | none) => true
+    (some(:released | :refused), none) => true
     else => was == now
   }
 }
@@ -169,11 +172,15 @@ pub fn State.settle(edit self, edit tx: Tx, id: Str, verdict: Verdict) {
 
   match verdict {
     :released => {
-      // One that's too old for a place is kept as an extra, since its late packets may yet come.
-      newer = @transfers.all_by(it => it.released).from(transfer.began).count()
-      @keep_newest_released(if newer < max_released { max_released - 1 } else { max_released })
+      @make_room_to_remember(transfer.began)
       transfer.phase = :released
       tx.log_after_commit("released {id} {transfer.manifest.name}")
+    }
+
+    :refused(flaw) => {
+      @make_room_to_remember(transfer.began)
+      transfer.phase = :refused
+      tx.log_after_commit("refused {id} {transfer.manifest.name}: {flaw}")
     }
 
     // Nothing shows which piece is wrong, so all of them have to be sent again.
@@ -201,6 +208,12 @@ pub fn State.note_failed_try(edit self, edit tx: Tx, id: Str) {
   if @transfers.get(id) is some(transfer) and transfer.phase == :checking {
     @transfers.put(id, Transfer { ..transfer, has_failed: true })
   }
+}
+
+// One that's too old for a place is kept as an extra, since its late packets may yet come.
+fn State.make_room_to_remember(edit self, began: Moment) {
+  newer = @transfers.all_by(it => it.released).from(began).count()
+  @keep_newest_released(if newer < max_released { max_released - 1 } else { max_released })
 }
 
 // A released transfer is remembered so that its late packets don't begin it again.

@@ -62,9 +62,25 @@ test "a transfer that began before all of those displaces none, and is remembere
   expect state.transfers.size() == 10_000 and state.transfers.has("2")
 }
 
+fn State.refuse(edit self, id: Str, began_second: Int) {
+  var tx = saved_state.fake_tx("", Moment.from_seconds(20_000))
+  @put_transfer(id, began_second, :checking)
+  @settle(edit tx, id, :refused(:bad_line(0)))
+}
+
+test "a refused transfer is among the 10,000, and is displaced in its turn" {
+  var state = with_10_000_released()
+  state.refuse("bad", 1)
+  expect state.transfers.size() == 10_001 and state.transfers.get("bad")?.phase == :refused
+  state.refuse("10001", 10_001)
+  expect state.transfers.size() == 10_000 and not state.transfers.has("bad")
+  expect not state.transfers.has("1") and state.transfers.has("2")
+}
+
 test "100 transfers may be unfinished, however many are released" {
   var state = State {}, tx = saved_state.fake_tx("", Moment.from_seconds(1))
   state.release("done", 0)
+  state.refuse("bad", 0)
   state.put_transfer("checking", 0, :checking)
   for number in 2..=100 {
     expect state.begin(edit tx, one_piece("{number}")) is not none
@@ -118,6 +134,8 @@ test "the store refuses a change that breaks a rule" {
   expect broken_by(:receiving, (_, row) => row.spool_name = "two").contains("spool")
   expect broken_by(:checking, (_, row) => row.spool_name = "two").contains("spool")
   expect broken_by(:released, (_, row) => row.phase = :checking).contains("is checked")
+  expect broken_by(:refused, (_, row) => row.phase = :released).contains("is checked")
+  expect broken_by(:released, (_, row) => row.phase = :refused).contains("is checked")
   expect broken_by(:checking, (state, _) => _ = state.transfers.remove("a")).contains("has failed")
   expect broken_by(:receiving, (_, row) => row = Transfer { ..row, phase: :released, held: 2 })
     .contains("is checked")
