@@ -890,7 +890,8 @@ fn Sample.released_form(self) -> Text? {
 }
 
 fn form_at(top: Path) -> Text? {
-  expect (try file_details.metadata(top, false)).mode == 0o700
+  found = try file_details.metadata(top, false)
+  expect found.mode == 0o700
   var form = ""
   for entry in io.walk(top, _ => true).sorted_by(entry => entry.name) {
     mode = file_details.metadata(entry.path, false)?.mode
@@ -1131,5 +1132,53 @@ test "a refused path can't put anything of its own in the log" {
   with_server(() => {
     folder.resend([0])
     expect folder.log_lines() is [line] and line.trim_end().bytes.all(byte => byte >= 32)
+  })
+}
+
+fn Sample.is_whole_or_absent(self) -> Bool { (@released_form() else @contents) == @contents }
+
+test "whatever fails, a folder is whole or absent, and is then released for good" {
+  folder = small_folder()
+  has_neighbor = each(false, true)  // If so, the checksum's folder is there already.
+  with_server(() => {
+    if has_neighbor { small_folder("twin/").resend([0]) }
+    simulate(() => folder.resend([0]))
+    expect folder.is_whole_or_absent()
+
+    wait(1m)
+    folder.resend([0])
+    expect folder.status() == "released pieces=1/1 rebuilt=0 rejected=0"
+    power_loss()
+    start([])
+    wait(sweep_interval * 2)
+    expect folder.released_form() == folder.contents and has_no_leftovers()
+  })
+}
+
+test "whatever fails, a refused folder leaves nothing" {
+  folder = laid_out("d 0 a\nf 1 a/b\nxf 1 b/../../c\ny", "bad/", 1200, 16, 16)
+  with_server(() => {
+    simulate(() => folder.resend([0]))
+    wait(1m)
+    folder.resend([0])
+    wait(sweep_interval)
+    expect folder.status() == refused
+    expect names_in("data/released").is_empty() and has_no_leftovers()
+  })
+}
+
+test "a folder that has no room leaves nothing, and is released later or forgotten" {
+  // The store may free its reserve of 1.3 MB, and that mustn't be room enough.
+  form = "f 2 a\nhif {170 * 8192} b\n" + large_sample(170).contents
+  (folder, forgets) = (laid_out(form, "large/", 8192, 1, 32), each(false, true))
+  with_server(() => {
+    folder.send_into(:full_disk)
+    expect folder.log_lines().any(line => line.contains("the disk is full"))
+    expect names_in("data/released").is_empty() and names_in("data/staging").is_empty()
+    if forgets { expect ask("forget {folder.id()}") == "ok" }
+    folder.clear(:full_disk)
+    wait(1m)
+    expect folder.released_form() == if forgets { none } else { some(form) }
+    expect has_no_leftovers()
   })
 }
