@@ -56,6 +56,12 @@ fn entry_at(top: io.Folder, name: Str) -> Entry {
   }
 }
 
+// Whether every part of the form that has been read so far agrees with `form`.
+pub spec fn Tree.holds(self, form: [u8]) -> Bool {
+  form.size == @outline.size
+    and every Tree.read(_, from, _) returned bytes { appears_at(form, bytes, from) }
+}
+
 // Returns the form's bytes from `from` up to `to`.
 pub fn Tree.read(self, from: Size, to: Size) -> List<u8> {
   require from <= to <= @outline.size

@@ -1,7 +1,7 @@
-// send FILE --to HOST:PORT [--only "3 17-20" | --only-from LIST] [--id ID]
+// send FILE|FOLDER --to HOST:PORT [--only "3 17-20" | --only-from LIST] [--id ID]
 //
-// The outside end of the link. It sends a file, or just the pieces on an operator's list, and
-// expects no reply.
+// The outside end of the link. It sends a file or a folder, or just the pieces on an operator's
+// list, and expects no reply.
 
 import cli
 import error
@@ -13,11 +13,12 @@ import tasks
 import /share/cutting
 import /share/grid { Part }
 import /share/manifest {
-  FileSize, GridNumber, Manifest, PieceSize, Side, fits_in_max_grids, is_file_name,
+  FileSize, GridNumber, Manifest, PieceSize, Side, fits_in_max_grids, is_name,
 }
 import /share/packet { Packet }
 import /share/payloads { is_payload }
 import /share/ranges
+import /share/tree { Tree }
 
 const max_tries = 100  // for one packet
 
@@ -28,7 +29,7 @@ type Id = Text
     "has to be 16 lowercase hex digits"
 
 data Options {
-  file: cli.File,
+  file: cli.File,                // a file, or a folder to deliver whole
   to: settings.Peer,             // the server's outside port
   only: Text?,                   // the pieces to resend, with the same layout as the first time
   only_from: cli.File?,          // a file that has such a list, of any length
@@ -65,8 +66,8 @@ fn send(options: Options) {
   claim before Link.send(_, packet) { options.id is not some(id) or packet.manifest.id() == id }
 
   only = if options.only_from is some(named) { io.read_text(named.path()) } else { options.only }
-  file = io.open(options.file.path())
-  manifest = describe(file, options)
+  source = Source.open(options.file.path())
+  manifest = describe(source, options)
   if options.id is some(id) and manifest.id() != id {
     fail error.other("its id is {manifest.id()}, not {id}, so its contents, name or layout differ")
   }
@@ -74,8 +75,47 @@ fn send(options: Options) {
   :ok(socket) =
     Udp.connect(options.to.host, options.to.port) else fail error.other("can't reach that address")
   var link = Link { socket, rate: options.rate, next_turn: Clock.monotonic() }
-  send_packets(edit link, file, manifest, only)
+  send_packets(edit link, source, manifest, only)
+  if source is :folder(tree) { tree.check_sizes() }
   Console.print("{manifest.id()} {link.sent} packets")
+}
+
+// What's sent of a folder is its packed form.
+type Source = file(io.File) | folder(Tree)
+
+fn Source.open(path: Path) -> Source {
+  if io.stat(path)?.kind == :folder { :folder(Tree.open(path)) } else { :file(io.open(path)) }
+}
+
+// Whether all that has been read of it agrees with `contents`.
+spec fn Source.holds(self, contents: [u8]) -> Bool {
+  match self {
+    :file(file) => io.holds(file.name, contents)
+    :folder(tree) => tree.holds(contents)
+  }
+}
+
+// Returns the bytes from `from` up to `to`, of the `size` that were hashed.
+fn Source.read(self, from: Size, to: Size, size: Size) -> List<u8> {
+  match self {
+    :file(file) => {
+      bytes = file.read_exact(from, to - from)
+        else fail error.other("the file changed as it was being sent")
+
+      // The server would release just the start, since that's all that the checksum covers.
+      if file.read_exact(size, 1) is not none {
+        fail error.other("the file is still growing, or isn't an ordinary file")
+      }
+
+      bytes
+    }
+
+    :folder(tree) => {
+      // Likewise, the last grid is held back if a file in an earlier one has changed.
+      if to == size { tree.check_sizes() }
+      tree.read(from, to)
+    }
+  }
 }
 
 // With no list, that's every piece and all the parity.
@@ -84,7 +124,7 @@ spec fn is_asked_for(only: Text?, manifest: Manifest, grid: GridNumber, part: Pa
     or (part is :piece(cell) and ranges.names(list, manifest.piece_number(grid, cell)))
 }
 
-fn send_packets(edit link: Link, file: io.File, manifest: Manifest, only: Text?) {
+fn send_packets(edit link: Link, source: Source, manifest: Manifest, only: Text?) {
   // It sends the packets that were asked for, and no others.
   claim before Link.send(_, packet) {
     packet.manifest == manifest and is_asked_for(only, manifest, packet.grid, packet.part)
@@ -107,7 +147,7 @@ fn send_packets(edit link: Link, file: io.File, manifest: Manifest, only: Text?)
   claim never uses files except [files.read]
   claim before Link.send(_, packet) {
     every contents: List<u8> {
-      if io.holds(file.name, contents) and contents.size == manifest.size {
+      if source.holds(contents) and contents.size == manifest.size {
         is_payload(manifest, contents, packet.grid, packet.part, packet.payload)
       }
     }
@@ -116,7 +156,7 @@ fn send_packets(edit link: Link, file: io.File, manifest: Manifest, only: Text?)
   // The start of a longer file is never passed off as the whole.
   claim before Link.send(_, _) {
     every contents: List<u8> {
-      if io.holds(file.name, contents) { contents.size <= manifest.size }
+      if source.holds(contents) { contents.size <= manifest.size }
     }
   }
 
@@ -131,17 +171,11 @@ fn send_packets(edit link: Link, file: io.File, manifest: Manifest, only: Text?)
   grid_size = manifest.rows * manifest.columns * manifest.piece_size
   for grid in 0..manifest.grid_count() {
     start = grid * grid_size
-    bytes = file.read_exact(start, min(grid_size, manifest.size - start))
-      else fail error.other("the file changed as it was being sent")
-
-    // The server would release just the start, since that's all that the checksum covers.
-    if file.read_exact(manifest.size, 1) is not none {
-      fail error.other("the file is still growing, or isn't an ordinary file")
-    }
+    bytes = source.read(start, min(start + grid_size, manifest.size), manifest.size)
 
     // What was read is this grid's part of the file, so the packets that are cut from it are right.
     prove every contents: List<u8> {
-      if io.holds(file.name, contents) and contents.size == manifest.size {
+      if source.holds(contents) and contents.size == manifest.size {
         cutting.is_cut_from(manifest, contents, grid, bytes)
       }
     }
@@ -161,21 +195,38 @@ spec fn was_sent(grid: GridNumber, part: Part) -> Bool {
   any Link.send(_, packet) returned _ { packet.grid == grid and packet.part == part }
 }
 
-fn describe(file: io.File, options: Options) -> Manifest {
+fn describe(source: Source, options: Options) -> Manifest {
   Options { piece_size, rows, columns, .. } = options
-  name = options.file.text().split('/').last() else ""
-  if not is_file_name(name) {
-    fail error.other("a name is up to 200 letters, digits and ._+~-, and can't begin with . or -")
+  last_part = options.file.text().trim_suffix("/").split('/').last() else ""
+  (name, length) = match source {
+    :file(file) => ("{last_part}", file.size())
+    :folder(tree) => ("{last_part}/", tree.outline.size)
   }
 
-  size = FileSize.of(file.size()) else fail error.other("the file is over 4 GiB")
+  if not is_name(name) {
+    fail error.other(
+      "a name is up to 200 letters, digits and ._+~- (a folder's 199), and can't begin with . or -"
+    )
+  }
+
+  size = FileSize.of(length) else fail error.other("{name} is over 4 GiB")
   if not fits_in_max_grids(size, piece_size, rows, columns) {
     fail error.other("a file of this size needs larger pieces or grids")
   }
 
-  var hash = sha256.Sha256.new()
-  file.read_with(max_bytes: size, chunk => hash.add(chunk))
-  Manifest { checksum: hash.digest(), size, piece_size, rows, columns, name }
+  Manifest { checksum: source.checksum(size), size, piece_size, rows, columns, name }
+}
+
+fn Source.checksum(self, size: Size) -> [u8; 32] {
+  match self {
+    :file(file) => {
+      var hash = sha256.Sha256.new()
+      file.read_with(max_bytes: size, chunk => hash.add(chunk))
+      hash.digest()
+    }
+
+    :folder(tree) => tree.checksum()
+  }
 }
 
 fn is_listed(packet: Packet, marks: [Bool]) -> Bool {

@@ -1,5 +1,7 @@
+import file_details
 import server/scenarios { main_host, run_command, start_command, udp_listen_at, wait, write_bytes }
 import /share/grid { Cell, Part }
+import /share/samples { make_tools, tools_form }
 
 with scenarios
 
@@ -208,5 +210,127 @@ test "a file that's still being written isn't sent as if it were whole" {
     var grids = Set<Int>()
     while packet.decode(write_bytes("server", [], 1s).bytes()) is some(got) { grids.add(got.grid) }
     expect grids.keys() == [0]
+  })
+}
+
+// ## Folders
+
+const to_server = "--to 127.0.0.1:7000"
+
+fn on_disk(change: fn() fails io.Error) {
+  main_host().run_function(() => change() catch e { panic("{e}") })
+}
+
+fn with_tools(scenario: fn()) {
+  scenarios.run(main, autostart: false, () => {
+    on_disk(() => make_tools("tools"))
+    udp_listen_at("server", 7000)
+    scenario()
+  })
+}
+
+fn packets_arrived() -> List<Packet> {
+  var packets = List<Packet>()
+  while packet.decode(write_bytes("server", [], 1s).bytes()) is some(got) { packets.push(got) }
+  packets
+}
+
+test "a folder is sent as its packed form, and nothing is written" {
+  path = each("tools", "tools/", "./tools")
+  with_tools(() => {
+    changes = main_host().edit_disk(disk => disk.changes_tried)
+    expect run_command("{path} {to_server}").stdout == "8fd91ef597ecc4ec 39 packets\n"
+    pieces = packets_arrived().filter(it => it.part is :piece(_))
+    expect pieces.all(it => it.manifest.name == "tools/")
+    expect pieces.flat_map(it => it.payload) == tools_form().bytes
+    expect main_host().edit_disk(disk => disk.changes_tried) == changes
+  })
+}
+
+test "a folder's pieces are its form's, across many grids" {
+  with_tools(() => {
+    layout = "--piece-size 7 --rows 1 --columns 2"
+    expect run_command("tools {to_server} {layout} --only '0-29 3434'").exit_code == 0
+    form = tools_form()
+    expect packets_arrived().flat_map(it => it.payload) == concat([form.bytes[..210], "00\n"])
+  })
+}
+
+test "an empty folder can be sent" {
+  with_tools(() => {
+    on_disk(() => io.make_folders("none"))
+    expect run_command("none {to_server}").stdout == "3ac43e1a0f21f859 3 packets\n"
+  })
+}
+
+test "a list finishes a folder that has been made again elsewhere" {
+  only = each("--only '3 5-8'", "--only-from list")
+  with_tools(() => {
+    wait(1h)
+    on_disk(() => make_tools("again/tools", backward: true))
+    on_disk(() => io.save("list", "3 5-8\n"))
+    result = run_command("again/tools {to_server} {only} --id 8fd91ef597ecc4ec")
+    expect result.stdout == "8fd91ef597ecc4ec 5 packets\n" and pieces_arrived() == [3, 5, 6, 7, 8]
+  })
+}
+
+test "with --id, nothing is sent of a folder whose layout or contents have changed" {
+  (layout, setting, id) =
+    each(("--rows 8", "a=1\n", "b7a19841532a5e69"), ("", "a=2\n", "bde521e200a9fe5d"))
+
+  with_tools(() => {
+    on_disk(() => io.save("tools/.npmrc", setting))
+    result = run_command("tools {to_server} --id 8fd91ef597ecc4ec {layout}")
+    expect result.exit_code == 1
+    expect result.stderr.contains("8fd91ef597ecc4ec") and result.stderr.contains(id)
+    expect run_command("tools {to_server} --id 8fd9").exit_code == 2
+    expect packets_arrived().is_empty()
+  })
+}
+
+test "nothing is sent of a folder that has an entry which can't be packed" {
+  name = each("latest", "pipe", "two\nlines", "locked")
+  with_tools(() => {
+    on_disk(() => match name {
+      "latest" => file_details.make_symlink("numbers.txt", "tools/lib/latest")
+      "pipe" => file_details.make_pipe("tools/lib/pipe", 0o600)
+      "locked" => io.Folder.open_to_edit("tools").save("lib/locked", "", mode: 0o200)
+      else => io.save("tools/lib/{name}", "")
+    })
+
+    result = run_command("tools {to_server}")
+    expect result.exit_code == 1 and result.stderr.contains("lib/" + name.replace("\n", "\\x0a"))
+    expect packets_arrived().is_empty()
+  })
+}
+
+test "a folder's name follows the rule for files, and its slash counts" {
+  (name, exit_code) = each(("n".repeat(199), 0), ("n".repeat(200), 1), (".git", 1), ("a b", 1))
+  with_tools(() => {
+    on_disk(() => io.rename("tools", "./{name}"))
+    expect run_command("'{name}' {to_server}").exit_code == exit_code
+    expect packets_arrived().is_empty() == (exit_code == 1)
+  })
+}
+
+type Mishap = vanishes | shrinks | grows
+
+// Each file has about a grid to itself, which takes a third of a second to send.
+test "a file that vanishes or changes size midway stops the sender, wherever it is" {
+  (name, mishap, is_late) = (each("a", "b", "c"), each(Mishap.all), each(false, true))
+  contents = "x".repeat(16_000)
+  files = [("top/a", contents.bytes), ("top/b", contents.bytes), ("top/c", contents.bytes)]
+  scenarios.run(main, autostart: false, files: files, () => {
+    udp_listen_at("server", 7000)
+    sender = start_command("top {slow_layout}")
+    wait(if is_late { 800ms } else { 30ms })
+    on_disk(() => match mishap {
+      :vanishes => io.remove("top/{name}")
+      :shrinks => io.save("top/{name}", "x")
+      :grows => io.save("top/{name}", contents + "x")
+    })
+
+    expect sender.wait_for_exit(5s) == 1 and sender.stderr().contains("top/{name}")
+    expect packets_arrived().any(it => it.grid == 2) == is_late
   })
 }
