@@ -1,0 +1,148 @@
+#!/usr/bin/env python3
+"""Sends folders through the built programs: the most entries, the deepest and the oddest names.
+
+The test runner sets PROGRAM, BIN and PORT. For the most bytes, see slow/largest_folder.sh.
+"""
+import hashlib
+import os
+import socket
+import stat
+import subprocess
+import time
+
+INSIDE = ("127.0.0.1", int(os.environ["PORT"]))
+OUTSIDE = "127.0.0.1:%d" % (INSIDE[1] + 1)
+TOKEN = "0123456789abcdef"
+
+
+def start():
+    server = subprocess.Popen(
+        [os.environ["PROGRAM"], "--outside", OUTSIDE, "--inside", "%s:%d" % INSIDE],
+        env={**os.environ, "TOKENS": "ann:" + TOKEN},
+        stdout=subprocess.PIPE,
+    )
+    assert server.stdout.readline().startswith(b"listening")
+    return server
+
+
+def ask(command):
+    """Returns the lines of the reply, without the last."""
+    with socket.create_connection(INSIDE, timeout=120) as connection:
+        connection.sendall(f"auth {TOKEN}\n{command}\n".encode())
+        replies = connection.makefile()
+        assert replies.readline() == "ok\n"
+        lines = []
+        while not (line := replies.readline()).startswith("ok"):
+            assert line and not line.startswith("error"), line
+            lines.append(line.strip())
+        return lines
+
+
+def phase(name):
+    return next((line.split()[2] for line in ask("list") if line.split()[1] == name + "/"), None)
+
+
+def wait_until(condition):
+    deadline = time.monotonic() + 120
+    while not condition():
+        assert time.monotonic() < deadline, ask("list")
+        time.sleep(0.02)
+
+
+def send(name, *options):
+    command = [os.environ["BIN"] + "/send", name, "--to", OUTSIDE, "--rate", "20", *options]
+    return subprocess.run(command, capture_output=True, text=True, timeout=120)
+
+
+def deliver(name):
+    """A busy machine may drop some packets, so this resends until they've all come."""
+    printed = send(name).stdout
+    for _ in range(20):
+        time.sleep(0.2)
+        if phase(name) in ("checking", "released"):
+            return printed
+        lines = phase(name) and ask("missing " + printed.split()[0])
+        send(name, "--id", printed.split()[0], *(["--only", " ".join(lines)] if lines else []))
+    raise AssertionError(ask("list"))
+
+
+def packed(top, modes=None):
+    """Returns the folder's packed form, as README.md describes it."""
+    entries, unlisted = [], [b""]
+    while unlisted:
+        folder = unlisted.pop()
+        for name in os.listdir(top.encode() + b"/" + folder):
+            path = top.encode() + b"/" + folder + name
+            mode = os.lstat(path).st_mode
+            if stat.S_ISDIR(mode):
+                unlisted.append(folder + name + b"/")
+                kind, contents = b"d", b""
+            else:
+                with open(path, "rb") as file:
+                    kind, contents = b"x" if mode & 0o100 else b"f", file.read()
+            assert modes is None or mode == modes[kind], path
+            entries.append((folder + name, kind, contents))
+    return b"".join(b"%s %d %s\n%s" % (k, len(c), path, c) for path, k, c in sorted(entries))
+
+
+def is_released(name, form):
+    """Says whether the folder is there. If it is, it has to be whole, and private."""
+    place = f"data/released/{hashlib.sha256(form).hexdigest()}/{name}"
+    if not os.path.lexists(place):
+        return False
+    assert os.lstat(place).st_mode == 0o40700
+    assert packed(place, {b"d": 0o40700, b"x": 0o100700, b"f": 0o100600}) == form
+    return True
+
+
+def write(path, contents, mode=0o644):
+    with open(path, "wb") as file:
+        file.write(contents)
+    os.chmod(path, mode)
+
+
+server = start()
+try:
+    os.mkdir("odd")
+    for name in [" ", "-rf", "...", "a\\b", "con", "\u00e9", "e\u0301", "\U0010feff", "n" * 255]:
+        write(b"odd/" + name.encode(), name.encode(), 0o4755)
+    for name in [".git", ".partial-tree-of-a", *("/".join("a" * n) for n in range(1, 513))]:
+        os.mkdir("odd/" + name)
+    write("odd/" + "a/" * 511 + "zz", b"the longest path")
+    deliver("odd")
+    wait_until(lambda: phase("odd") == "released")
+    assert is_released("odd", packed("odd"))
+
+    # The server is killed while it unpacks the most entries that a folder can have.
+    for folder in range(100):
+        os.makedirs(f"many/{folder}")
+        for file in range(999):
+            write(f"many/{folder}/{file}", f"{folder}/{file}\n".encode())
+    form = packed("many")
+    assert deliver("many") == "06a2fe708ac22a11 1653 packets\n"
+    wait_until(lambda: os.listdir("data/staging") or phase("many") == "released")
+    server.kill()
+    server.wait()
+    is_released("many", form)
+
+    server = start()
+    wait_until(lambda: phase("many") == "released")
+    assert is_released("many", form)
+    wait_until(lambda: os.listdir("data/staging") == os.listdir("data/spool") == [])
+
+    write("many/one-more", b"")
+    refused = send("many")
+    assert refused.returncode == 1 and "more than 100000 entries" in refused.stderr, refused
+
+    # Its one file isn't too large, but its packed form is.
+    os.mkdir("vast")
+    write("vast/a", b"")
+    os.truncate("vast/a", 4 << 30)
+    refused = send("vast")
+    assert refused.returncode == 1 and "over 4 GiB" in refused.stderr, refused
+    assert len(ask("list")) == 2
+
+    server.terminate()
+    assert server.wait(10) == 0
+finally:
+    server.kill()
