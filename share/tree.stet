@@ -20,23 +20,31 @@ pub fn name_on_disk(entry: Entry) -> Text { system.decode_file_name(entry.path) 
 // Lists all that's below a folder, and fails if any of it couldn't be in a packed form.
 pub fn Tree.open(path: Path) -> Tree {
   top = io.Folder.open_to_read(path)
-  var entries = List<Entry>(), unlisted: List<Text> = [""]
-  while unlisted.pop() is some(folder) {
-    for name in top.list_names(folder) {
-      below: Text = if folder.is_empty() { name } else { "{folder}/{name}" }
-      entry = entry_at(top, below)
-      if entries.size == max_entries { fail Flaw.one_too_many(entry.path) }
-      if entry.kind == :folder { unlisted.push(below) }
-      entries.push(entry)
-      if not tasks.yield_now() { fail top.error(below, :canceled) }
-    }
+  var entries = List<Entry>(), done = 0
+  list(top, "", edit entries)
+  while done < entries.size {
+    if entries[done].kind == :folder { list(top, name_on_disk(entries[done]), edit entries) }
+    done += 1
   }
 
   // A walk's order won't do, since `lib-notes` comes between `lib` and what's in it.
   entries.sort_with((a, b) => a.path < b.path)
   var outline = Outline()
-  for entry in take entries { outline.add(entry) }
+  for entry in take entries {
+    outline.add(entry)
+    if not tasks.yield_now() { fail top.error("", :canceled) }
+  }
+
   Tree { top, outline }
+}
+
+fn list(top: io.Folder, folder: Str, edit entries: List<Entry>) {
+  for name in top.list_names(folder) {
+    entry = entry_at(top, if folder.is_empty() { name } else { "{folder}/{name}" })
+    if entries.size == max_entries { fail Flaw.one_too_many(entry.path) }
+    entries.push(entry)
+    if not tasks.yield_now() { fail top.error(folder, :canceled) }
+  }
 }
 
 fn entry_at(top: io.Folder, name: Str) -> Entry {

@@ -28,6 +28,7 @@ pub fn release(data: Path, spool_name: Str, manifest: Manifest) -> Verdict {
 
   // After a crash or a `forget`, it may be there already.
   if io.exists(path_in(checksum_folder(data, manifest), manifest)) {
+    _ = take outline  // Its paths can take 100 MB, and so can those that are read next.
     adopt(data, manifest)
     return :released
   }
@@ -69,7 +70,7 @@ fn read_part(form: io.File, at: Size, size: Size) -> List<u8> {
 }
 
 // A sender's paths go only to an `io.Folder`, which can't be led out of its folder.
-fn unpack(form: io.File, outline: Outline, to: Path) {
+fn unpack(form: io.File, take outline: Outline, to: Path) {
   top = io.Folder.open_or_create(to)
   for number, entry in outline.entries {
     if entry.kind == :folder {
