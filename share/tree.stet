@@ -64,21 +64,56 @@ fn entry_at(top: io.Folder, name: Str) -> Entry {
   }
 }
 
-// Whether every part of the form that has been read so far agrees with `form`.
+// Whether `form` has each entry's line, followed by bytes that every read of its file agrees with.
 pub spec fn Tree.holds(self, form: [u8]) -> Bool {
   form.size == @outline.size
-    and every Tree.read(_, from, _) returned bytes { appears_at(form, bytes, from) }
+    and every number, entry in @outline.entries { @has_entry(form, @outline.starts[number], entry) }
+}
+
+spec fn Tree.has_entry(self, form: [u8], start: Int, entry: Entry) -> Bool {
+  appears_at(form, entry.line_bytes(), start)
+    and every Tree.read_file(_, of, from, _) returned bytes {
+      of != entry or appears_at(form, bytes, start + entry.line_bytes().size + from)
+    }
 }
 
 // Returns the form's bytes from `from` up to `to`.
 pub fn Tree.read(self, from: Size, to: Size) -> List<u8> {
   require from <= to <= @outline.size
+  claim never uses files except [files.read]
+  claim if succeeds { result.size == to - from }
+  claim every form: List<u8> {
+    if succeeds and @holds(form) { appears_at(form, result, from) }
+  }
 
   var bytes = List<u8>()
   var number = @outline.starts.partition_point(start => start <= from) - 1
   while from + bytes.size < to {
-    start = @outline.starts[number]
-    @read_entry(@outline.entries[number], from + bytes.size - start, to - start, edit bytes)
+    invariant from + bytes.size <= to
+    invariant if from + bytes.size < to {
+      0 <= number < @outline.entries.size
+        and 0 <= from + bytes.size - @outline.starts[number] < @outline.entries[number].span()
+    }
+
+    invariant every form: List<u8> {
+      if @holds(form) { appears_at(form, bytes, from) }
+    }
+
+    (entry, start) = (@outline.entries[number], @outline.starts[number])
+    more = @read_entry(entry, start, from + bytes.size, to)
+    prove every form: List<u8> {
+      if @holds(form) { @has_entry(form, start, entry) }
+    }
+
+    prove every form: List<u8> {
+      if @holds(form) { appears_at(form, bytes, from) }
+    }
+
+    prove every form: List<u8> {
+      if @holds(form) { appears_at(form, more, from + bytes.size) }
+    }
+
+    bytes.extend(more)
     number += 1
     if not tasks.yield_now() { fail @top.error("", :canceled) }
   }
@@ -86,23 +121,61 @@ pub fn Tree.read(self, from: Size, to: Size) -> List<u8> {
   bytes
 }
 
-// Adds what the entry has between `from` and `to`, which count from the start of its line.
-fn Tree.read_entry(self, entry: Entry, from: Size, to: Size, edit bytes: List<u8>) {
-  line = entry.line()
-  bytes.extend(line.bytes[min(from, line.size)..min(to, line.size)])
-  if entry.kind == :folder or to < line.size { return }
+// Like `read`, but stops at the end of the entry whose line begins at `start`.
+fn Tree.read_entry(self, entry: Entry, start: Size, from: Size, to: Size) -> List<u8> {
+  proved require start <= from <= to and from < start + entry.span()
+  claim if succeeds { from + result.size == min(to, start + entry.span()) }
+  claim every form: List<u8> {
+    if succeeds and @has_entry(form, start, entry) { appears_at(form, result, from) }
+  }
 
-  // Even an empty file is opened, since it may be unreadable, or longer than its size says.
+  line = entry.line()
+  body = start + line.size
+  bytes = line.bytes[min(from, body) - start..min(to, body) - start]
+  if entry.kind == :folder or to < body { return bytes }
+
+  // Even an empty file is read, since it may be unreadable, or longer than its size says.
+  bytes + @read_file(entry, max(from - body, 0), min(to - body, entry.size))
+}
+
+fn Tree.read_file(self, entry: Entry, from: Size, to: Size) -> List<u8> {
+  proved require from <= to <= entry.size
+  claim if succeeds { result.size == to - from }
+  claim every contents: List<u8> {
+    if succeeds and io.holds(@top.name_of(name_on_disk(entry)), contents) {
+      appears_at(contents, result, from) and contents.size == entry.size
+    }
+  }
+
   file = @top.open(name_on_disk(entry))
-  (start, end) = (max(from - line.size, 0), min(to - line.size, entry.size))
-  bytes.extend(file.read_exact(start, end - start) else fail file.error(:changed))
-  if file.read_exact(entry.size, 1) is not none { fail file.error(:changed) }
+  bytes = file.read_exact(from, to - from) else fail file.error(:changed)
+  if file.size() != entry.size or file.read_exact(entry.size, 1) is not none {
+    fail file.error(:changed)
+  }
+
+  bytes
 }
 
 pub fn Tree.checksum(self) -> [u8; 32] {
-  var hash = sha256.Sha256.new()
-  for at in 0..@outline.size by chunk_size {
-    hash.add(@read(at, min(at + chunk_size, @outline.size)))
+  claim every form: List<u8> {
+    if succeeds and @holds(form) { result == sha256.sha256_of(form) }
+  }
+
+  var hash = sha256.Sha256.new(), at = 0
+  while at < @outline.size {
+    invariant 0 <= at <= @outline.size and every form: List<u8> {
+      if @holds(form) { hash.has_input(form[..at]) }
+    }
+
+    chunk = @read(at, min(at + chunk_size, @outline.size))
+    hash.add(chunk)
+    at += chunk.size
+  }
+
+  prove every form: List<u8> {
+    if @holds(form) { hash.digest_spec() == sha256.sha256_of(form) }
+  } by {
+    hash.digest_matches_spec(form)
   }
 
   hash.digest()

@@ -16,6 +16,37 @@ const chunk_size = 64 << 10
 
 // This may be called again after a crash at any point.
 pub fn release(data: Path, spool_name: Str, manifest: Manifest) -> Verdict {
+  // It's released just if it has been moved into place, or was found there.
+  claim if succeeds {
+    (result == :released)
+      == (move_if_whole(manifest: manifest) returned _ or adopt(manifest: manifest) returned _)
+  }
+
+  // It's rejected just if the spool fails its check, and nothing else is done with such a spool.
+  claim if succeeds {
+    (result == :rejected) == (is_whole(manifest: manifest) returned false)
+  }
+
+  claim before Entry.read(_, _) { is_whole(manifest: manifest) returned true }
+
+  // Nothing is made for a form that's refused or rejected.
+  claim if succeeds and result != :released { unpack never called and move_if_whole never called }
+
+  // It's unpacked only in its own staged folder, and synced before it's checked and moved.
+  claim before unpack(_, _, to) { to == path_in(staged_path(data, spool_name), manifest) }
+  claim before move_if_whole(_, staged, _) {
+    staged == staged_path(data, spool_name) and unpack returned _
+  }
+
+  claim unpack.calls.size <= 1 and move_if_whole.calls.size <= 1
+  claim never uses files except [files.read, io.remove_tree, unpack, move_if_whole, adopt]
+
+  // However it ends, it moves or removes what it unpacked, which could fill the disk.
+  claim after unpack returned _ { move_if_whole returned _ or io.remove_tree called }
+  claim after unpack failed _ { io.remove_tree called }
+
+  claim before io.remove_tree(path, _) { path == staged_path(data, spool_name) }
+
   staged = staged_path(data, spool_name)
   io.remove_tree(staged)
 
@@ -52,18 +83,45 @@ fn path_in(parent: Path, manifest: Manifest) -> Path { "{parent}/{manifest.bare_
 
 // Another program may have removed or shortened the spool.
 fn is_whole(spooled: Path, manifest: Manifest) -> Bool {
-  if io.stat(spooled) is not some(found) or found.size < manifest.size { return false }
+  claim never uses files except [files.read]
+  claim if succeeds and result { io.open returned _ }
+  claim every contents: List<u8> {
+    if succeeds and io.open returned _ and io.holds(spooled.display(), contents) {
+      result
+        == (contents.size >= manifest.size
+          and sha256.sha256_of(contents[..manifest.size]) == manifest.checksum)
+    }
+  }
 
+  if not io.exists(spooled) { return false }
   form = io.open(spooled)
-  var hash = sha256.Sha256.new()
-  for at in 0..manifest.size by chunk_size {
-    hash.add(read_part(form, at, min(chunk_size, manifest.size - at)))
+  if form.size() < manifest.size { return false }
+
+  var hash = sha256.Sha256.new(), at = 0
+  while at < manifest.size {
+    invariant every contents: List<u8> {
+      if io.holds(spooled.display(), contents) {
+        0 <= at <= manifest.size <= contents.size and hash.has_input(contents[..at])
+      }
+    }
+
+    chunk = read_part(form, at, min(chunk_size, manifest.size - at))
+    hash.add(chunk)
+    at += chunk.size
+  }
+
+  prove every contents: List<u8> {
+    if io.holds(spooled.display(), contents) {
+      hash.digest_spec() == sha256.sha256_of(contents[..manifest.size])
+    }
+  } by {
+    hash.digest_matches_spec(contents[..manifest.size])
   }
 
   hash.digest() == manifest.checksum
 }
 
-// Every long loop here reads the form, so this is where other tasks get their turn.
+// It lets other tasks run first, so that a loop over a long form holds up no packet or command.
 fn read_part(form: io.File, at: Size, size: Size) -> List<u8> {
   if not tasks.yield_now() { fail form.error(:canceled) }
   form.read_exact(at, size) else fail form.error(:changed)
@@ -71,6 +129,29 @@ fn read_part(form: io.File, at: Size, size: Size) -> List<u8> {
 
 // A sender's paths go only to an `io.Folder`, which can't be led out of its folder.
 fn unpack(form: io.File, take outline: Outline, to: Path) {
+  claim never uses files except [
+    files.read,
+    io.Folder.open_or_create,
+    io.Folder.make_folders,
+    io.Folder.create_new,
+    io.File.write_at_yielding,
+    io.File.close,
+    io.Folder.sync_tree,
+  ]
+
+  claim before io.Folder.open_or_create(path) { path == to }
+  claim before io.Folder.make_folders(folder, _, _, _) { io.Folder.open_or_create returned folder }
+  claim before io.Folder.create_new(folder, _, _, mode, _) {
+    io.Folder.open_or_create returned folder and mode is some(0o600 | 0o700)
+  }
+
+  claim before io.File.write_at_yielding(file, _, _) { io.Folder.create_new returned file }
+
+  // The sync comes after everything else.
+  claim if succeeds { io.Folder.sync_tree returned _ }
+  claim before write_file(_, _, _, _) { io.Folder.sync_tree never called }
+  claim before io.Folder.make_folders(_, _, _, _) { io.Folder.sync_tree never called }
+
   top = io.Folder.open_or_create(to)
   for number, entry in outline.entries {
     if entry.kind == :folder {
@@ -96,6 +177,20 @@ fn write_file(top: io.Folder, entry: Entry, form: io.File, start: Size) {
 }
 
 fn move_if_whole(data: Path, staged: Path, manifest: Manifest) {
+  // Nothing here can change the folder between its check and its move.
+  claim never uses files except [files.read, io.make_folders, io.rename_new]
+
+  // What's moved has the sender's checksum, and ends up in that checksum's folder.
+  claim before io.rename_new(from, to, is_durable) {
+    is_durable
+      and has_form(path_in(staged, manifest), manifest) returned true
+      and ((from == staged and to == checksum_folder(data, manifest))
+        or (from == path_in(staged, manifest)
+          and to == path_in(checksum_folder(data, manifest), manifest)))
+  }
+
+  claim succeeds == (io.rename_new returned _)
+
   unpacked = path_in(staged, manifest)
   if not has_form(unpacked, manifest) { fail error.other("the disk didn't keep what was unpacked") }
 
@@ -110,6 +205,11 @@ fn move_if_whole(data: Path, staged: Path, manifest: Manifest) {
 
 // Takes what's in the folder's place for its release, or fails if that's anything else.
 fn adopt(data: Path, manifest: Manifest) {
+  claim never uses files except [files.read, io.sync_tree, io.sync_parent]
+  claim if succeeds {
+    has_form(path_in(checksum_folder(data, manifest), manifest), manifest) returned true
+  }
+
   folder = checksum_folder(data, manifest)
   place = path_in(folder, manifest)
   if not has_form(place, manifest) { fail error.other("something else is already in its place") }
@@ -121,6 +221,15 @@ fn adopt(data: Path, manifest: Manifest) {
 }
 
 fn has_form(path: Path, manifest: Manifest) -> Bool {
+  claim never uses files except [files.read]
+  claim if succeeds and result {
+    any Tree.open(opened) returned tree {
+      opened == path and every form: List<u8> {
+        if tree.holds(form) { sha256.sha256_of(form) == manifest.checksum }
+      }
+    }
+  }
+
   if io.stat_no_follow(path)?.kind != :folder { return false }
   tree = Tree.open(path)
   tree.outline.size == manifest.size and tree.checksum() == manifest.checksum

@@ -156,7 +156,7 @@ fn send_packets(edit link: Link, source: Source, manifest: Manifest, only: Text?
   // The start of a longer file is never passed off as the whole.
   claim before Link.send(_, _) {
     every contents: List<u8> {
-      if source.holds(contents) { contents.size <= manifest.size }
+      if source is :file(_) and source.holds(contents) { contents.size <= manifest.size }
     }
   }
 
