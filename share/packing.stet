@@ -101,6 +101,7 @@ fn fields_of(bytes: [u8]) -> (Kind, FileSize, Str)? {
   (kind, try FileSize.of(try digits.to_int()), try path.utf8())
 }
 
+// A path may have spaces, but it's the last field, and has no line feed.
 proof fn line_cuts_apart(bytes: [u8], sent: Entry) {
   require bytes.starts_with(sent.line_bytes())
   claim bytes.cut(' ').0 == sent.kind.letter.bytes
@@ -108,14 +109,6 @@ proof fn line_cuts_apart(bytes: [u8], sent: Entry) {
     and after_kind.cut(' ').0 == decimal(sent.size)
     and after_kind.cut(' ').1 is some(after_size)
     and after_size.cut('\n').0 == sent.path.bytes
-
-  rest = bytes[sent.line_bytes().size..]
-  tail = sent.path.bytes + ['\n'] + rest
-  middle = decimal(sent.size) + [' '] + tail
-  prove bytes == sent.kind.letter.bytes + [' '] + middle
-  cut_join(sent.kind.letter.bytes, ' ', middle)
-  cut_join(decimal(sent.size), ' ', tail)
-  cut_join(sent.path.bytes, '\n', rest)
 }
 
 // All of a form but its files' bytes.

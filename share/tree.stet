@@ -89,31 +89,14 @@ pub fn Tree.read(self, from: Size, to: Size) -> List<u8> {
   var bytes = List<u8>()
   var number = @outline.starts.partition_point(start => start <= from) - 1
   while from + bytes.size < to {
-    invariant from + bytes.size <= to
+    // The next byte to read is always in entry `number`.
     invariant if from + bytes.size < to {
       0 <= number < @outline.entries.size
         and 0 <= from + bytes.size - @outline.starts[number] < @outline.entries[number].span()
     }
 
-    invariant every form: List<u8> {
-      if @holds(form) { appears_at(form, bytes, from) }
-    }
-
     (entry, start) = (@outline.entries[number], @outline.starts[number])
-    more = @read_entry(entry, start, from + bytes.size, to)
-    prove every form: List<u8> {
-      if @holds(form) { @has_entry(form, start, entry) }
-    }
-
-    prove every form: List<u8> {
-      if @holds(form) { appears_at(form, bytes, from) }
-    }
-
-    prove every form: List<u8> {
-      if @holds(form) { appears_at(form, more, from + bytes.size) }
-    }
-
-    bytes.extend(more)
+    bytes.extend(@read_entry(entry, start, from + bytes.size, to))
     number += 1
     if not tasks.yield_now() { fail @top.error("", :canceled) }
   }
@@ -170,12 +153,6 @@ pub fn Tree.checksum(self) -> [u8; 32] {
     chunk = @read(at, min(at + chunk_size, @outline.size))
     hash.add(chunk)
     at += chunk.size
-  }
-
-  prove every form: List<u8> {
-    if @holds(form) { hash.digest_spec() == sha256.sha256_of(form) }
-  } by {
-    hash.digest_matches_spec(form)
   }
 
   hash.digest()

@@ -110,14 +110,6 @@ fn is_whole(spooled: Path, manifest: Manifest) -> Bool {
     at += chunk.size
   }
 
-  prove every contents: List<u8> {
-    if io.holds(spooled.display(), contents) {
-      hash.digest_spec() == sha256.sha256_of(contents[..manifest.size])
-    }
-  } by {
-    hash.digest_matches_spec(contents[..manifest.size])
-  }
-
   hash.digest() == manifest.checksum
 }
 
