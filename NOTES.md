@@ -38,6 +38,8 @@ None.
 - Whatever is already in a folder's place is never changed. If it has exactly the form's entries and bytes, the transfer is `released`, and otherwise the try fails. Whether a file's owner may run it counts, but its other permissions and its times don't. A link never matches.
 - A file and a folder with the same name and checksum, such as two empty ones, are two transfers with one place. The later one's tries fail until the first is moved away.
 - A folder that isn't released leaves nothing in `DATA/released`, not even its checksum's folder.
+- A shutdown during a folder's release spends up to 5 seconds removing what was unpacked. The next try removes any that's left.
+- A disk that can't keep a folder as it was sent, because it ignores case or modes, fails each try.
 - `--inside` has to be one IP address, or `localhost`. A wildcard or another name, such as `0`, could let the outside get replies. It may share the IP address of `--outside`. What the machine itself sends, such as ARP or ICMP, is up to its firewall and the link.
 - `--only-from` takes what `--only` does, at any length. A list may be in any order, and a piece that it names twice is sent once. An empty one sends nothing. A file that can't be read, or has a bad word, gives exit 1, and giving both options gives exit 2.
 - Resending scattered pieces takes no longer than sending the whole file, though the sender still reads all of it.
