@@ -1,7 +1,7 @@
 # Notes
 
 ## Open questions
-None.
+- `--group-read` has to let the group into a folder without taking a right away, and mustn't let anyone change anything. Those clash if a closed folder hides a right to write, as when `DATA` has 700 and `DATA/released` has 770. Rule 13 wins: the server names the path and refuses. Should it remove that right instead?
 
 ## Rules that must always hold
 1. Nothing is ever sent toward the outside sender.
@@ -15,6 +15,8 @@ None.
 9. A folder is released whole, with exactly what was sent, or not at all, even through a crash, a power cut or a full disk.
 10. Nothing that a sender puts in a folder can create, change or remove anything outside that folder.
 11. An unchanged folder always has the same id and pieces, so its list finishes it.
+12. With `--group-read`, the group can read everything that the server puts in `DATA/released`.
+13. `--group-read` lets nobody else change anything in `DATA`, and gives nothing to users outside the group.
 
 ## Other rules
 - A folder is one transfer, of its packed form. What's said here of a file's pieces, list, checksum and limits goes for that form too.
@@ -48,3 +50,8 @@ None.
 - The sender follows a link that's given as the folder itself, but none below it. Two names for one file are sent as two files.
 - The sender fails if an entry of a folder has vanished, or a file has changed size, at any time before it finishes. If that's before it reads the last grid, it holds that grid back. It doesn't notice an entry that's added after it has listed the folder.
 - With `--id`, the sender sends nothing unless the transfer has that id. Another id gives exit 1 and both ids, and an ID that isn't 16 lowercase hex digits gives exit 2.
+- With `--group-read`, a released file has mode 640. In a released folder, a file that can be run has 750, any other file 640, and every folder 750. Without it they have 700 or 600. The umask makes no difference, and no owner or group is changed.
+- What counts is whether the option is on when a transfer is released. Earlier releases keep their modes, and so does a folder that's already in its place, even if a crash came just after it was put there. A file that's put in place again gets new modes, which are private without the option.
+- With the option, a checksum's folder gets 750 just before something is put in it. It's left as it is for a folder that's already in its place, and for a file whose place a folder has taken.
+- With the option, the start adds the group's right to enter `DATA`, and to enter and list `DATA/released`. They keep every other bit of their modes, and one that has those rights already isn't changed. If either is a link, that goes for where it leads. If it can't be done, the server says why and exits 1. A start without the option takes nothing back.
+- The server won't let the group into a folder if it would then reach something that the group or others may write. Nor will it change the mode of anything that has an ACL, since that could give rights to the users whom the ACL names. At the start either gives exit 1, and in a release the try fails. So does a disk that doesn't keep a mode.
