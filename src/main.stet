@@ -1,9 +1,11 @@
-// oneway --outside HOST:PORT --inside HOST:PORT [--data FOLDER]
+// oneway --outside HOST:PORT --inside HOST:PORT [--data FOLDER] [--group-read]
 //
 // Receives files across a one-way link. README.md has the protocols.
 
 import addr
 import cli
+import error
+import file_details
 import io
 import net
 import sockets { Datagrams }
@@ -12,6 +14,7 @@ import tasks
 import server/config
 import server/listener
 import server/saved_state
+import ./access
 import ./folders
 import ./intake
 import ./operator
@@ -54,6 +57,9 @@ claim never uses files except [
   io.Folder.make_folders,
   io.Folder.create_new,
   io.Folder.sync_tree,
+  io.Folder.open_to_edit,
+  io.Folder.sync,
+  file_details.set_metadata,
 ]
 
 // It writes, moves and removes only spools and staged copies. So a file gets into the released
@@ -87,6 +93,7 @@ data Options is cli.Cli {
   outside: net.Address,  // where the sender's packets arrive, by UDP
   inside: net.Address,   // where operators connect, by TCP
   data: cli.File?,       // the folder for everything that's saved (data by default)
+  group_read: Bool,      // let the server's group read what's released
 }
 
 // The exit code is 2 for a bad setting, 3 if the data is in use, 4 if it's damaged, and 1 for any
@@ -106,6 +113,10 @@ fn main() {
   with saved_state.Store = database.open_in("{data}/store") {
     io.make_folders(spool.folder(data))
     release.make_folders(data)
+    if options.group_read {
+      access.open_data(data) catch e { fail error.other("couldn't let the group in: {e}") }
+    }
+
     socket = net.listen_udp(options.outside.host, options.outside.port)
     database.upkeep().run(() => serve(socket, options.inside, data, tokens))
   }

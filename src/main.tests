@@ -1182,3 +1182,100 @@ test "a folder that has no room leaves nothing, and is released later or forgott
     expect has_no_leftovers()
   })
 }
+
+// ## Letting the group read
+
+const addresses: List<Text> = ["--outside", "127.0.0.1:7000", "--inside", "127.0.0.1:8090"]
+
+// The scenario starts the server itself, and begins with no data folder.
+fn with_stopped_server(scenario: fn()) {
+  scenarios.run(main, autostart: false, settings: ["TOKENS=ann:{token}"], () => {
+    on_disk(() => io.remove("data"))
+    udp_connect_to("sender", 7000)
+    scenario()
+  })
+}
+
+fn start_and_wait(arguments: [Text]) {
+  start(arguments)
+  expect becomes_true(5s, () => ask("list").contains("ok "))
+}
+
+fn start_private() { start_and_wait(addresses) }
+
+fn start_shared() { start_and_wait(addresses + ["--group-read"]) }
+
+fn mode_at(path: Path) -> Int {
+  found = main_host().run_function(() => file_details.metadata(path, false) catch _ { none })
+  found?.mode else panic("nothing is there")
+}
+
+fn modes(paths: [Path]) -> Text { paths.map(path => mode_at(path).to_radix(8)).join(" ") }
+
+fn top_modes() -> Text { modes(["data", "data/released"]) }
+
+fn make_folder_with(path: Path, mode: Int) {
+  on_disk(() => {
+    io.make_folders(path)
+    file_details.chmod(path, mode)
+  })
+}
+
+// Returns what the server logged as it refused to start.
+fn failure_to_share() -> Text {
+  server = start_command("{addresses.join(" ")} --group-read")
+  expect server.wait_for_exit(5s) == 1 and server.stdout().is_empty()
+  server.stderr()
+}
+
+test "the group is let into the released folder and no other, for good" {
+  with_stopped_server(() => {
+    start_private()
+    expect top_modes() == "700 700"
+    start_shared()
+    expect top_modes() == "710 750"
+    power_loss()
+    start_private()
+    expect top_modes() == "710 750"
+    expect modes(["data/store", "data/spool", "data/staging"]) == "700 700 700"
+  })
+}
+
+test "the data folder and the released folder lose no right" {
+  (data, released, expected) = each(
+    (0o755, none, "755 750"),
+    (0o701, some(0o705), "711 755"),
+    (0o770, some(0o770), "770 770"),
+    (0o2700, some(0o3710), "2710 3750"),
+  )
+  with_stopped_server(() => {
+    make_folder_with("data", data)
+    if released is some(mode) { make_folder_with("data/released", mode) }
+    start_shared()
+    expect top_modes() == expected
+  })
+}
+
+test "the data folder may be a link" {
+  with_stopped_server(() => {
+    make_folder_with("elsewhere", 0o700)
+    on_disk(() => file_details.make_symlink("elsewhere", "data"))
+    start_shared()
+    expect modes(["elsewhere", "elsewhere/released"]) == "710 750"
+  })
+}
+
+test "a server that can't let the group in says why" {
+  with_stopped_server(() => {
+    main_host().edit_disk(disk => disk.fixed_mode = 0o700)
+    expect failure_to_share().contains("didn't keep the mode of")
+  })
+}
+
+test "a server that finds the data in use changes no mode" {
+  with_stopped_server(() => {
+    start_private()
+    expect run_command("{addresses.join(" ")} --group-read").exit_code == 3
+    expect top_modes() == "700 700"
+  })
+}
