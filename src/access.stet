@@ -11,8 +11,23 @@ const all_rights = 0o777
 
 // Lets the group through `data` and into its released folder, and takes no right away.
 pub fn open_data(data: Path) {
-  add_rights("{data}/released", group_may_list | group_may_enter)
+  open_released(data)
   add_rights(data, group_may_enter)
+}
+
+// A release does this too, since it makes that folder again if someone has moved it away.
+pub fn open_released(data: Path) {
+  add_rights("{data}/released", group_may_list | group_may_enter)
+}
+
+// The caller syncs it.
+pub fn share_file(file: io.File) { set_mode(file, file.name, 0o640) }
+
+// It leaves what's in the folder as it is.
+pub fn share_folder(path: Path) {
+  folder = io.Folder.open_to_edit(path)
+  set_mode(folder, folder.name, 0o750)
+  folder.sync()
 }
 
 fn add_rights(path: Path, rights: Int) {

@@ -14,7 +14,7 @@ import tasks
 import server/config
 import server/listener
 import server/saved_state
-import ./access
+import ./access { Readers }
 import ./folders
 import ./intake
 import ./operator
@@ -110,15 +110,16 @@ fn main() {
 
   tokens = config.tokens_from_env("TOKENS")
   data: Path = options.data?.path() else "data"
+  readers: Readers = if options.group_read { :group } else { :owner }
   with saved_state.Store = database.open_in("{data}/store") {
     io.make_folders(spool.folder(data))
     release.make_folders(data)
-    if options.group_read {
+    if readers == :group {
       access.open_data(data) catch e { fail error.other("couldn't let the group in: {e}") }
     }
 
     socket = net.listen_udp(options.outside.host, options.outside.port)
-    database.upkeep().run(() => serve(socket, options.inside, data, tokens))
+    database.upkeep().run(() => serve(socket, options.inside, data, readers, tokens))
   }
 }
 
@@ -128,7 +129,13 @@ fn is_one_address(host: Str) -> Bool {
   address.unmapped().scope() != :unspecified
 }
 
-fn serve(outside: net.Socket, inside: net.Address, data: Path, tokens: config.Tokens) {
+fn serve(
+  outside: net.Socket,
+  inside: net.Address,
+  data: Path,
+  readers: Readers,
+  tokens: config.Tokens,
+) {
   has_listened = listener.serve(
     inside.host,
     inside.port,
@@ -139,7 +146,7 @@ fn serve(outside: net.Socket, inside: net.Address, data: Path, tokens: config.To
     background: () => {
       _ = tasks.all(
         () => receive(outside, data),
-        () => release.run(data),
+        () => release.run(data, readers),
         () => keep_sweeping(data),
       )
     },

@@ -1279,3 +1279,81 @@ test "a server that finds the data in use changes no mode" {
     expect top_modes() == "700 700"
   })
 }
+
+fn copy_txt() -> Sample { numbers_up_to(5000, "copy.txt") }
+
+// Returns the modes of the checksum's folder, and of what was released in it.
+fn Sample.modes(self) -> Text {
+  modes(["data/released/{codec.hex(@manifest.checksum)}", @place()])
+}
+
+test "a file is released for the group to read" {
+  file = numbers_txt()
+  with_stopped_server(() => {
+    start_shared()
+    expect top_modes() == "710 750"
+    file.send_all_but([])
+    expect file.released() == file.contents and file.modes() == "750 640"
+  })
+}
+
+test "an earlier file stays private beside a new one, until it's sent again" {
+  (file, copied) = (numbers_txt(), copy_txt())
+  with_stopped_server(() => {
+    start_private()
+    file.send_all_but([])
+    start_shared()
+    expect top_modes() == "710 750" and file.modes() == "700 600"
+    copied.send_all_but([])
+    expect copied.modes() == "750 640" and file.modes() == "750 600"
+    expect ask("forget 89507a20b27d04fb") == "ok"
+    file.send_all_but([])
+    expect file.released() == file.contents and file.modes() == "750 640"
+  })
+}
+
+test "a private release takes nothing back from its checksum's folder" {
+  with_stopped_server(() => {
+    start_shared()
+    numbers_txt().send_all_but([])
+    start_private()
+    copy_txt().send_all_but([])
+    expect copy_txt().modes() == "750 600" and numbers_txt().modes() == "750 640"
+  })
+}
+
+test "a file that can't be put in its place leaves its checksum's folder closed" {
+  file = one_grid()
+  with_stopped_server(() => {
+    start_shared()
+    make_folder_with(file.place(), 0o700)
+    make_folder_with("data/released/{codec.hex(file.manifest.checksum)}", 0o700)
+    file.send_all_but([])
+    expect file.log_lines().any(line => line.contains("it's a folder"))
+    expect file.modes() == "700 700"
+  })
+}
+
+test "a released folder that has been moved away is made again for the group" {
+  file = one_grid()
+  with_stopped_server(() => {
+    start_shared()
+    on_disk(() => io.rename("data/released", "archive"))
+    file.send_all_but([])
+    expect top_modes() == "710 750" and file.modes() == "750 640"
+  })
+}
+
+test "whatever fails, the group can read a file from the moment that it's there" {
+  file = laid_out("abc", "tool.tar", 1200, 16, 16)
+  with_stopped_server(() => {
+    start_shared()
+    simulate(() => file.resend([0]))
+    expect file.released() is none or file.modes() == "750 640"
+
+    wait(1m)
+    file.resend([0])
+    power_loss()
+    expect file.released() == file.contents and file.modes() == "750 640"
+  })
+}

@@ -9,6 +9,7 @@ import server/rules
 import server/slots
 import server/store
 import /share/manifest { Manifest }
+import ./access { Readers }
 import ./folders
 import ./spool
 import ./state { database, Forgetting, Releases, State, Transfer, Verdict, max_unfinished }
@@ -29,12 +30,12 @@ pub fn make_folders(data: Path) {
   io.make_folders("{data}/released")
 }
 
-pub fn run(data: Path) {
+pub fn run(data: Path, readers: Readers) {
   note_earlier_failures() catch e { Log.line("couldn't note which releases have failed: {e}") }
   Releases {}.run(
     database,
     :exact,
-    job => with_transfer_locked(job.value, forever, () => try_release(data, job.value))
+    job => with_transfer_locked(job.value, forever, () => try_release(data, job.value, readers))
       else fail error.other("it was canceled"),
     (edit state, edit tx, id, verdict) => state.settle(edit tx, id, verdict),
     job_options,
@@ -56,7 +57,7 @@ fn with_transfer_locked<R, E>(id: Str, timeout: Duration, f: fn() -> R fails E) 
   slots.run_when_free("transfer {id}", () => 1, timeout, f)
 }
 
-fn try_release(data: Path, id: Str) -> Verdict {
+fn try_release(data: Path, id: Str, readers: Readers) -> Verdict {
   saved = database.state().transfers.get(id)
   if saved is not some(transfer) or transfer.phase != :checking {
     fail error.other("it has been forgotten")
@@ -66,7 +67,7 @@ fn try_release(data: Path, id: Str) -> Verdict {
   tasks.isolated(() => if manifest.is_folder() {
     folders.release(data, spool_name, manifest)
   } else {
-    release(data, spool_name, manifest)
+    release(data, spool_name, manifest, readers)
   }) catch e {
     // A try that a shutdown cuts short hasn't failed.
     if tasks.cancel_reason() is none | some(:timed_out) {
@@ -92,7 +93,7 @@ fn note_earlier_failures() {
 }
 
 // This may be called again after a crash at any point.
-pub fn release(data: Path, spool_name: Str, manifest: Manifest) -> Verdict {
+pub fn release(data: Path, spool_name: Str, manifest: Manifest, readers: Readers) -> Verdict {
   claim if succeeds {
     (result == :released) == (move_if_whole(manifest: manifest) returned true)
   }
@@ -107,8 +108,8 @@ pub fn release(data: Path, spool_name: Str, manifest: Manifest) -> Verdict {
   staged = staged_path(data, spool_name)
   io.remove(staged)
   {
-    copy_start(spool.path(data, spool_name), staged, manifest.size)
-    if move_if_whole(data, staged, manifest) { return :released }
+    copy_start(spool.path(data, spool_name), staged, manifest.size, readers)
+    if move_if_whole(data, staged, manifest, readers) { return :released }
   } catch e {
     as_cleanup(() => io.remove(staged)) catch _ {}  // If this fails too, the next try removes it.
     fail e
@@ -146,9 +147,15 @@ pub fn sweep(data: Path) {
 
 // A file's only way into the released folder (see the claims in main.stet). A file's folder is
 // named after its checksum, so a release never replaces different contents.
-fn move_if_whole(data: Path, staged: Path, manifest: Manifest) -> Bool {
+fn move_if_whole(data: Path, staged: Path, manifest: Manifest, readers: Readers) -> Bool {
   // Nothing here can change the file between its check and its move.
-  claim never uses files except [files.read, io.make_folders, io.rename]
+  claim never uses files except [
+    files.read,
+    io.make_folders,
+    io.rename,
+    access.open_released,
+    access.share_folder,
+  ]
   claim checksum_of.calls.size <= 1 and io.rename.calls.size <= 1
 
   // The file that's moved has the sender's checksum, over all of its bytes.
@@ -168,13 +175,22 @@ fn move_if_whole(data: Path, staged: Path, manifest: Manifest) -> Bool {
 
   if checksum_of(staged) != manifest.checksum { return false }
   folder: Path = "{data}/released/{codec.hex(manifest.checksum)}"
+  place: Path = "{folder}/{manifest.name}"
   io.make_folders(folder)
-  io.rename(staged, "{folder}/{manifest.name}")
+
+  // The group is let in first, in case of a crash, but not for a move that's bound to fail.
+  if readers == :group {
+    if io.stat_no_follow(place)?.kind == :folder { fail io.error(place, :is_folder) }
+    access.open_released(data)
+    access.share_folder(folder)
+  }
+
+  io.rename(staged, place)
   true
 }
 
 // If another program has removed or shortened the spool, the copy is short, and fails its check.
-fn copy_start(from: Path, to: Path, size: Size) {
+fn copy_start(from: Path, to: Path, size: Size, readers: Readers) {
   claim if succeeds { io.File.close returned _ }
 
   copied = io.create_new(to, none)
@@ -187,6 +203,7 @@ fn copy_start(from: Path, to: Path, size: Size) {
     })
   }
 
+  if readers == :group { access.share_file(copied) }
   copied.sync()
   copied.close()
 }

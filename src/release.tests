@@ -18,7 +18,7 @@ fn manifest_of(sent: [u8]) -> Manifest {
 fn verdict_on(spooled: [u8]?, manifest: Manifest) -> Verdict {
   make_folders("data")
   if spooled is some(bytes) { Fs.files["data/spool/one"] = copy bytes }
-  verdict = release("data", "one", manifest)
+  verdict = release("data", "one", manifest, :owner)
   expect io.list_names("data/staging").is_empty()
   verdict
 }
@@ -72,7 +72,7 @@ fn receive_one_piece() {
   )
 }
 
-fn run_briefly() { _ = tasks.within(500ms, () => run("data")) }
+fn run_briefly() { _ = tasks.within(500ms, () => run("data", :owner)) }
 
 fn begin_blocked_release() {
   make_folders("data")
@@ -98,7 +98,7 @@ test "a try that failed under an older build counts too" {
     })
 
     // The next try isn't due yet.
-    _ = tasks.within(100ms, () => run("data"))
+    _ = tasks.within(100ms, () => run("data", :owner))
     expect not Log.lines.any(line => line.contains("couldn't release"))
     expect forget(one_piece().id()) == :forgotten
   }
