@@ -20,15 +20,19 @@ pub fn open_released(data: Path) {
   add_rights("{data}/released", group_may_list | group_may_enter)
 }
 
-// The caller syncs it.
-pub fn share_file(file: io.File) { set_mode(file, file.name, 0o640) }
-
 // It leaves what's in the folder as it is.
-pub fn share_folder(path: Path) {
+pub fn open_checksum_folder(path: Path) {
   folder = io.Folder.open_to_edit(path)
-  set_mode(folder, folder.name, 0o750)
+  share_folder(folder)
   folder.sync()
 }
+
+// These two are for what's staged, and the caller syncs it.
+pub fn share_file(file: io.File, may_run: Bool) {
+  set_mode(file, file.name, if may_run { 0o750 } else { 0o640 })
+}
+
+pub fn share_folder(folder: io.Folder) { set_mode(folder, folder.name, 0o750) }
 
 fn add_rights(path: Path, rights: Int) {
   folder = io.Folder.open_to_edit(path)

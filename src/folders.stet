@@ -8,6 +8,7 @@ import tasks
 import /share/manifest { Manifest }
 import /share/packing { Entry, Flaw, Outline }
 import /share/tree { Tree, name_on_disk }
+import ./access { Readers }
 import ./release { staged_path }
 import ./spool
 import ./state { Verdict }
@@ -15,7 +16,7 @@ import ./state { Verdict }
 const chunk_size = 64 << 10
 
 // This may be called again after a crash at any point.
-pub fn release(data: Path, spool_name: Str, manifest: Manifest) -> Verdict {
+pub fn release(data: Path, spool_name: Str, manifest: Manifest, readers: Readers) -> Verdict {
   // It's released just if it has been moved into place, or was found there.
   claim if succeeds {
     (result == :released)
@@ -33,13 +34,20 @@ pub fn release(data: Path, spool_name: Str, manifest: Manifest) -> Verdict {
   claim if succeeds and result != :released { unpack never called and move_if_whole never called }
 
   // It's unpacked only in its own staged folder, and synced before it's checked and moved.
-  claim before unpack(_, _, to) { to == path_in(staged_path(data, spool_name), manifest) }
-  claim before move_if_whole(_, staged, _) {
+  claim before unpack(_, _, to, _) { to == path_in(staged_path(data, spool_name), manifest) }
+  claim before move_if_whole(_, staged, _, _) {
     staged == staged_path(data, spool_name) and unpack returned _
   }
 
   claim unpack.calls.size <= 1 and move_if_whole.calls.size <= 1
-  claim never uses files except [files.read, io.remove_tree, unpack, move_if_whole, adopt]
+  claim never uses files except [
+    files.read,
+    io.remove_tree,
+    unpack,
+    share_staged,
+    move_if_whole,
+    adopt,
+  ]
 
   // However it ends, it moves or removes what it unpacked, which could fill the disk.
   claim after unpack returned _ { move_if_whole returned _ or io.remove_tree called }
@@ -65,8 +73,9 @@ pub fn release(data: Path, spool_name: Str, manifest: Manifest) -> Verdict {
   }
 
   {
-    unpack(form, outline, path_in(staged, manifest))
-    move_if_whole(data, staged, manifest)
+    unpack(form, outline, path_in(staged, manifest), readers)
+    if readers == :group { share_staged(staged) }
+    move_if_whole(data, staged, manifest, readers)
   } catch e {
     as_cleanup(() => io.remove_tree(staged)) catch _ {}  // If this fails too, the next try does it.
     fail e
@@ -120,7 +129,7 @@ fn read_part(form: io.File, at: Size, size: Size) -> List<u8> {
 }
 
 // A sender's paths go only to an `io.Folder`, which can't be led out of its folder.
-fn unpack(form: io.File, take outline: Outline, to: Path) {
+fn unpack(form: io.File, take outline: Outline, to: Path, readers: Readers) {
   claim never uses files except [
     files.read,
     io.Folder.open_or_create,
@@ -129,6 +138,8 @@ fn unpack(form: io.File, take outline: Outline, to: Path) {
     io.File.write_at_yielding,
     io.File.close,
     io.Folder.sync_tree,
+    access.share_file,
+    access.share_folder,
   ]
 
   claim before io.Folder.open_or_create(path) { path == to }
@@ -141,7 +152,7 @@ fn unpack(form: io.File, take outline: Outline, to: Path) {
 
   // The sync comes after everything else.
   claim if succeeds { io.Folder.sync_tree returned _ }
-  claim before write_file(_, _, _, _) { io.Folder.sync_tree never called }
+  claim before write_file(_, _, _, _, _) { io.Folder.sync_tree never called }
   claim before io.Folder.make_folders(_, _, _, _) { io.Folder.sync_tree never called }
 
   top = io.Folder.open_or_create(to)
@@ -149,28 +160,54 @@ fn unpack(form: io.File, take outline: Outline, to: Path) {
     if entry.kind == :folder {
       top.make_folders(name_on_disk(entry), durable: false)
     } else {
-      write_file(top, entry, form, outline.starts[number] + entry.line().size)
+      write_file(top, entry, form, outline.starts[number] + entry.line().size, readers)
     }
 
     if not tasks.yield_now() { fail top.error("", :canceled) }
   }
 
+  if readers == :group { share_folders(top, outline) }
   top.sync_tree()
 }
 
-fn write_file(top: io.Folder, entry: Entry, form: io.File, start: Size) {
+// This has to wait until they're filled, since it clears any set-group-ID bit, by which a folder
+// passes its group on.
+fn share_folders(top: io.Folder, outline: Outline) {
+  for entry in outline.entries {
+    if entry.kind == :folder { access.share_folder(top.subfolder(name_on_disk(entry))) }
+    if not tasks.yield_now() { fail top.error("", :canceled) }
+  }
+
+  access.share_folder(top)
+}
+
+// It may become the checksum's folder.
+fn share_staged(staged: Path) {
+  folder = io.Folder.open_to_edit(staged)
+  access.share_folder(folder)
+  folder.sync()
+}
+
+fn write_file(top: io.Folder, entry: Entry, form: io.File, start: Size, readers: Readers) {
   mode = if entry.kind == :program { 0o700 } else { 0o600 }
   file = top.create_new(name_on_disk(entry), none, mode)
   for at in 0..entry.size by chunk_size {
     file.write_at_yielding(at, read_part(form, start + at, min(chunk_size, entry.size - at)))
   }
 
+  if readers == :group { access.share_file(file, may_run: entry.kind == :program) }
   file.close()
 }
 
-fn move_if_whole(data: Path, staged: Path, manifest: Manifest) {
+fn move_if_whole(data: Path, staged: Path, manifest: Manifest, readers: Readers) {
   // Nothing here can change the folder between its check and its move.
-  claim never uses files except [files.read, io.make_folders, io.rename_new]
+  claim never uses files except [
+    files.read,
+    io.make_folders,
+    io.rename_new,
+    access.open_released,
+    access.open_checksum_folder,
+  ]
 
   // What's moved has the sender's checksum, and ends up in that checksum's folder.
   claim before io.rename_new(from, to, is_durable) {
@@ -189,8 +226,10 @@ fn move_if_whole(data: Path, staged: Path, manifest: Manifest) {
   // `staged` becomes the checksum's folder, so that a try which ends early leaves no empty one.
   folder = checksum_folder(data, manifest)
   io.make_folders("{data}/released")
+  if readers == :group { access.open_released(data) }
   io.rename_new(staged, folder) catch io.Error { reason: :exists, .. } {
     io.make_folders(folder)  // Whatever made it may have crashed before its name was synced.
+    if readers == :group { access.open_checksum_folder(folder) }
     io.rename_new(unpacked, path_in(folder, manifest))
   }
 }

@@ -1357,3 +1357,99 @@ test "whatever fails, the group can read a file from the moment that it's there"
     expect file.released() == file.contents and file.modes() == "750 640"
   })
 }
+
+fn kit(name: Str = "kit/") -> Sample {
+  laid_out("d 0 bin\nx 10 bin/run\n#!/bin/sh\nd 0 empty\nf 3 notes\nhi\n", name, 1200, 16, 16)
+}
+
+// Those of the checksum's folder, the top, bin, bin/run, empty and notes.
+fn Sample.kit_modes(self) -> Text {
+  top = @place()
+  "{@modes()} {modes(["{top}/bin", "{top}/bin/run", "{top}/empty", "{top}/notes"])}"
+}
+
+const private_kit = "700 700 700 700 700 600"
+const shared_kit = "750 750 750 750 750 640"
+
+test "a folder is released for the group to read, whatever the umask" {
+  (umask, empty) = (each(0o000, 0o022, 0o077), laid_out("", "none/", 1200, 16, 16))
+  with_stopped_server(() => {
+    main_host().edit_disk(disk => disk.default_umask = umask)
+    start_shared()
+    for folder in [kit(), empty] { folder.send_all_but([]) }
+    expect top_modes() == "710 750"
+    expect kit().kit_modes() == shared_kit and empty.modes() == "750 750"
+  })
+}
+
+test "a folder that's already in its place stays private, until it's moved and sent again" {
+  (file, folder) = (numbers_txt(), kit())
+  with_stopped_server(() => {
+    start_private()
+    file.send_all_but([])
+    folder.send_all_but([])
+    expect top_modes() == "700 700" and file.modes() == "700 600"
+    expect folder.kit_modes() == private_kit
+
+    start_shared()
+    expect folder.kit_modes() == private_kit and ask("forget {folder.id()}") == "ok"
+    folder.release_and_forget()
+    expect folder.kit_modes() == private_kit
+
+    on_disk(() => io.rename(folder.place(), "away"))
+    folder.release_and_forget()
+    expect folder.kit_modes() == shared_kit
+  })
+}
+
+test "what counts is the option at the release, and nothing is taken back without it" {
+  file = numbers_txt()
+  with_stopped_server(() => {
+    start_private()
+    file.resend([0, 1, 2, 4] + List.filled_by(11, at => 9 + at))
+    start_shared()
+    file.resend([3, 5, 6, 7, 8])
+    expect file.released() == file.contents and file.modes() == "750 640"
+
+    start_private()
+    kit().send_all_but([])
+    expect kit().kit_modes() == private_kit
+    expect top_modes() == "710 750" and file.modes() == "750 640"
+  })
+}
+
+test "folders and a file with one checksum are all shared, even at once" {
+  (first, second, file) = (kit(), kit("twin/"), kit("form"))
+  with_stopped_server(() => {
+    start_shared()
+    simulate(only: [], () => {
+      tasks.each_index(3, task => {
+        udp_connect_to("sender-{task}", 7000)
+        send_datagram([first, second, file][task].datagrams()[0], "sender-{task}")
+      })
+
+      wait(5s)
+    })
+
+    wait(5s)  // The simulation may have held a task back until its end.
+    expect first.kit_modes() == shared_kit and second.kit_modes() == shared_kit
+    expect file.modes() == "750 640"
+  })
+}
+
+test "whatever fails, the group can read a folder that goes beside a private one" {
+  (folder, earlier) = (kit(), kit("twin/"))
+  with_stopped_server(() => {
+    start_private()
+    earlier.resend([0])
+    start_shared()
+    simulate(() => folder.resend([0]))
+    expect names_in("data/released/{codec.hex(folder.manifest.checksum)}") == ["twin"]
+      or folder.kit_modes() == shared_kit
+
+    wait(1m)
+    folder.resend([0])
+    power_loss()
+    expect folder.kit_modes() == shared_kit and earlier.kit_modes() == "750 700 700 700 700 600"
+  })
+}

@@ -65,7 +65,7 @@ fn try_release(data: Path, id: Str, readers: Readers) -> Verdict {
 
   Transfer { spool_name, manifest, .. } = transfer
   tasks.isolated(() => if manifest.is_folder() {
-    folders.release(data, spool_name, manifest)
+    folders.release(data, spool_name, manifest, readers)
   } else {
     release(data, spool_name, manifest, readers)
   }) catch e {
@@ -154,7 +154,7 @@ fn move_if_whole(data: Path, staged: Path, manifest: Manifest, readers: Readers)
     io.make_folders,
     io.rename,
     access.open_released,
-    access.share_folder,
+    access.open_checksum_folder,
   ]
   claim checksum_of.calls.size <= 1 and io.rename.calls.size <= 1
 
@@ -182,7 +182,7 @@ fn move_if_whole(data: Path, staged: Path, manifest: Manifest, readers: Readers)
   if readers == :group {
     if io.stat_no_follow(place)?.kind == :folder { fail io.error(place, :is_folder) }
     access.open_released(data)
-    access.share_folder(folder)
+    access.open_checksum_folder(folder)
   }
 
   io.rename(staged, place)
@@ -203,7 +203,7 @@ fn copy_start(from: Path, to: Path, size: Size, readers: Readers) {
     })
   }
 
-  if readers == :group { access.share_file(copied) }
+  if readers == :group { access.share_file(copied, may_run: false) }
   copied.sync()
   copied.close()
 }
