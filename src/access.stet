@@ -2,12 +2,19 @@
 import error
 import file_details { Opened }
 import io
+import tasks
 
 pub type Readers = owner | group
 
 const group_may_list = 0o040
 const group_may_enter = 0o010
+const group_may_write = 0o020
+const shared_folder_mode = 0o750
 const all_rights = 0o777
+
+// These cover others too, which is what the group counts as where a file has another group.
+const non_owners_may_enter = 0o011
+const non_owners_may_write = 0o022
 
 // Lets the group through `data` and into its released folder, and takes no right away.
 pub fn open_data(data: Path) {
@@ -23,6 +30,7 @@ pub fn open_released(data: Path) {
 // It leaves what's in the folder as it is.
 pub fn open_checksum_folder(path: Path) {
   folder = io.Folder.open_to_edit(path)
+  check_before_opening(folder, shared_folder_mode)
   share_folder(folder)
   folder.sync()
 }
@@ -32,17 +40,49 @@ pub fn share_file(file: io.File, may_run: Bool) {
   set_mode(file, file.name, if may_run { 0o750 } else { 0o640 })
 }
 
-pub fn share_folder(folder: io.Folder) { set_mode(folder, folder.name, 0o750) }
+pub fn share_folder(folder: io.Folder) { set_mode(folder, folder.name, shared_folder_mode) }
 
 fn add_rights(path: Path, rights: Int) {
   folder = io.Folder.open_to_edit(path)
   mode = file_details.metadata_of(folder).mode
-  if (mode & rights) != rights { set_mode(folder, folder.name, mode | rights) }
+  if (mode & rights) != rights {
+    check_before_opening(folder, mode | rights)
+    set_mode(folder, folder.name, mode | rights)
+  }
+
   folder.sync()
 }
 
-// Some disks take a new mode without complaint, and then ignore it.
+// A right to write does nothing behind a closed folder, so opening one could give that right.
+fn check_before_opening(folder: io.Folder, new_mode: Int) {
+  if (file_details.metadata_of(folder).mode & group_may_enter) != 0 { return }
+  if (new_mode & group_may_write) != 0 { fail could_change(folder.name) }
+  for entry in folder.walk(enter: name => has_any_right(folder, name, non_owners_may_enter)) {
+    if has_any_right(folder, entry.name, non_owners_may_write) {
+      fail could_change(folder.name_of(entry.name))
+    }
+  }
+}
+
+// A link's own mode means nothing.
+fn has_any_right(folder: io.Folder, name: Str, rights: Int) -> Bool {
+  if not tasks.yield_now() { fail folder.error(name, :canceled) }
+  found = file_details.metadata_in(folder, name) else return false
+  found.kind != :link and (found.mode & rights) != 0
+}
+
+fn could_change(name: Str) -> error.Error {
+  error.other("the group could then change {name}, so run `chmod go-w` on that first")
+}
+
 fn set_mode(file: any Opened, name: Str, mode: Int) {
+  // With an ACL, the group's bits aren't its rights, but a limit on all whom the ACL names.
+  attributes = file_details.attributes(file) catch io.Error { reason: :unsupported, .. } { [] }
+  if attributes.any(attribute => attribute == "system.posix_acl_access".bytes) {
+    fail error.other("{name} has an ACL, so a new mode could give rights to other users")
+  }
+
+  // Some disks take a new mode without complaint, and then ignore it.
   file_details.set_metadata(file, mode: mode)
   if (file_details.metadata_of(file).mode & all_rights) != (mode & all_rights) {
     fail error.other("the disk didn't keep the mode of {name}")

@@ -1453,3 +1453,61 @@ test "whatever fails, the group can read a folder that goes beside a private one
     expect folder.kit_modes() == shared_kit and earlier.kit_modes() == "750 700 700 700 700 600"
   })
 }
+
+test "the server won't start if letting the group in would let it write" {
+  (path, mode): (Path, Int) = each(
+    ("data", 0o760),
+    ("data/released", 0o720),
+    ("data/released", 0o770),
+    ("data/released/by-hand", 0o777),
+    ("data/spool", 0o730),
+    ("data/staging", 0o703),
+  )
+  with_stopped_server(() => {
+    start_private()
+    send_sigterm()
+    make_folder_with(path, mode)
+    expect failure_to_share().contains("could then change {path.display()}, so")
+    expect (mode_at("data") & 0o010) == 0 and mode_at(path) == mode
+  })
+}
+
+test "a link, or a right to write that stays out of reach, doesn't stop the start" {
+  with_stopped_server(() => {
+    start_private()
+    make_folder_with("data/closed/open", 0o777)
+    make_folder_with("data/closed", 0o744)
+    on_disk(() => file_details.make_symlink("data/closed", "data/link"))
+    start_shared()
+    expect top_modes() == "710 750"
+  })
+}
+
+test "a checksum's folder stays closed for as long as the group could change something in it" {
+  (earlier, later) = (kit("twin/"), kit(each("kit/", "form")))
+  notes: Path = "{earlier.place()}/notes"
+  with_stopped_server(() => {
+    start_private()
+    earlier.resend([0])
+    make_folder_with(earlier.place(), 0o755)
+    on_disk(() => file_details.chmod(notes, 0o664))
+    start_shared()
+    later.resend([0])
+    expect later.log_lines().any(line => line.contains("could then change"))
+    expect later.status().starts_with("checking") and earlier.modes() == "700 755"
+
+    on_disk(() => file_details.chmod(notes, 0o644))
+    wait(1m)
+    expect later.status().starts_with("released") and earlier.modes() == "750 755"
+  })
+}
+
+test "a checksum's folder that anyone could change is closed to all but the group's reading" {
+  file = one_grid()
+  with_stopped_server(() => {
+    start_shared()
+    make_folder_with("data/released/{codec.hex(file.manifest.checksum)}", 0o777)
+    file.send_all_but([])
+    expect file.modes() == "750 640"
+  })
+}
