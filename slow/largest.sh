@@ -1,6 +1,7 @@
 #!/bin/bash
 # Sends the largest file through the built programs, and resends what's listed until it's released.
 # Run it in an empty folder with 14 GB free: largest.sh SERVER SENDER [MEGABITS_A_SECOND]
+# Any further arguments, such as --group-read, go to the server.
 set -e
 server=$1 sender=$2 rate=${3:-800}
 outside=127.0.0.1:17000 inside_port=17001 token=0123456789abcdef
@@ -16,7 +17,7 @@ ask() {
 }
 
 head -c 4G /dev/urandom > big.iso
-TOKENS=ann:$token "$server" --outside $outside --inside 127.0.0.1:$inside_port &
+TOKENS=ann:$token "$server" --outside $outside --inside 127.0.0.1:$inside_port "${@:4}" &
 pid=$!
 trap 'kill $pid' EXIT
 sleep 1

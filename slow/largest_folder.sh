@@ -1,6 +1,7 @@
 #!/bin/bash
 # Sends a folder whose packed form is just 4 GiB, in 100,000 entries, through the built programs.
 # Run it in an empty folder with 14 GB free: largest_folder.sh SERVER SENDER [MEGABITS_A_SECOND]
+# Any further arguments, such as --group-read, go to the server.
 set -e
 server=$1 sender=$2 rate=${3:-800}
 outside=127.0.0.1:17000 inside_port=17001 token=0123456789abcdef
@@ -19,7 +20,7 @@ ask() {
 mkdir big
 head -c $((99999 * 20000)) /dev/urandom | split -b 20000 -d -a 5 - big/
 head -c $(((4 << 30) - 99999 * 20014 - 19)) /dev/urandom > big/large
-TOKENS=ann:$token "$server" --outside $outside --inside 127.0.0.1:$inside_port &
+TOKENS=ann:$token "$server" --outside $outside --inside 127.0.0.1:$inside_port "${@:4}" &
 pid=$!
 trap 'kill $pid' EXIT
 sleep 1

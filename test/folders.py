@@ -15,9 +15,9 @@ OUTSIDE = "127.0.0.1:%d" % (INSIDE[1] + 1)
 TOKEN = "0123456789abcdef"
 
 
-def start():
+def start(*options):
     server = subprocess.Popen(
-        [os.environ["PROGRAM"], "--outside", OUTSIDE, "--inside", "%s:%d" % INSIDE],
+        [os.environ["PROGRAM"], "--outside", OUTSIDE, "--inside", "%s:%d" % INSIDE, *options],
         env={**os.environ, "TOKENS": "ann:" + TOKEN},
         stdout=subprocess.PIPE,
     )
@@ -85,13 +85,14 @@ def packed(top, modes=None):
     return b"".join(b"%s %d %s\n%s" % (k, len(c), path, c) for path, k, c in sorted(entries))
 
 
-def is_released(name, form):
-    """Says whether the folder is there. If it is, it has to be whole, and private."""
+def is_released(name, form, runnable=0o700, plain=0o600):
+    """Says whether the folder is there. If it is, it has to be whole, and have those modes."""
     place = f"data/released/{hashlib.sha256(form).hexdigest()}/{name}"
     if not os.path.lexists(place):
         return False
-    assert os.lstat(place).st_mode == 0o40700
-    assert packed(place, {b"d": 0o40700, b"x": 0o100700, b"f": 0o100600}) == form
+    assert os.lstat(place).st_mode == stat.S_IFDIR | runnable
+    modes = {b"d": stat.S_IFDIR | runnable, b"x": stat.S_IFREG | runnable, b"f": stat.S_IFREG | plain}
+    assert packed(place, modes) == form
     return True
 
 
@@ -144,5 +145,11 @@ try:
 
     server.terminate()
     assert server.wait(10) == 0
+
+    server = start("--group-read")
+    os.rename("odd", "shared")
+    deliver("shared")
+    wait_until(lambda: phase("shared") == "released")
+    assert is_released("shared", packed("shared"), 0o750, 0o640)
 finally:
     server.kill()

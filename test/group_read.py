@@ -1,0 +1,106 @@
+#!/usr/bin/env python3
+"""Runs --group-read on a real disk: its modes under each umask, its group, and ACLs.
+
+The test runner sets PROGRAM, BIN and PORT.
+"""
+import errno
+import glob
+import os
+import stat
+import struct
+import subprocess
+import time
+
+PORT = int(os.environ["PORT"])
+OUTSIDE = "127.0.0.1:%d" % (PORT + 1)
+SERVER = [os.environ["PROGRAM"], "--outside", OUTSIDE, "--inside", "127.0.0.1:%d" % PORT]
+ENV = {**os.environ, "TOKENS": "ann:0123456789abcdef"}
+SENT = ["numbers.txt", "kit", "none"]
+FOLDERS = ["kit", "kit/bin", "kit/empty", "none"]
+
+
+def release_all(data, *options, umask=0o022):
+    command = [*SERVER, "--data", data, *options]
+    with subprocess.Popen(command, env=ENV, stdout=subprocess.PIPE, umask=umask) as server:
+        try:
+            assert server.stdout.readline().startswith(b"listening")
+            deadline = time.monotonic() + 60
+            for name in SENT:
+                while not glob.glob(f"{data}/released/*/{name}"):
+                    assert time.monotonic() < deadline, name
+                    subprocess.run([os.environ["BIN"] + "/send", name, "--to", OUTSIDE], check=True)
+                    time.sleep(0.2)
+        finally:
+            server.terminate()
+    assert server.returncode == 0
+
+
+def below(top):
+    return [f"{parent}/{name}" for parent, folders, files in os.walk(top) for name in folders + files]
+
+
+def mode(path):
+    return stat.S_IMODE(os.lstat(path).st_mode)
+
+
+def check_released(data, runnable, plain):
+    checksums = glob.glob(f"{data}/released/*")
+    assert [mode(path) for path in checksums] == [runnable] * len(SENT)
+    assert {path[len(top) + 1:]: mode(path) for top in checksums for path in below(top)} == {
+        **dict.fromkeys([*FOLDERS, "kit/bin/run"], runnable),
+        **dict.fromkeys(["numbers.txt", "kit/notes"], plain),
+    }
+    for path in below(data):
+        assert path.startswith(f"{data}/released") or mode(path) & 0o077 == 0, path
+
+
+def refusal(data):
+    command = [*SERVER, "--data", data, "--group-read"]
+    result = subprocess.run(command, env=ENV, capture_output=True, text=True, timeout=60)
+    return result.returncode, result.stderr
+
+
+for folder in FOLDERS:
+    os.mkdir(folder)
+for path, contents, bits in [
+    ("numbers.txt", "".join(f"{n}\n" for n in range(1, 5001)), 0o644),
+    ("kit/bin/run", "#!/bin/sh\n", 0o755),
+    ("kit/notes", "hi\n", 0o600),
+]:
+    with open(path, "w") as file:
+        file.write(contents)
+    os.chmod(path, bits)
+
+for umask in [0o000, 0o022, 0o077]:
+    data = "shared-%o" % umask
+    release_all(data, "--group-read", umask=umask)
+    assert (mode(data), mode(f"{data}/released")) == (0o710, 0o750)
+    check_released(data, 0o750, 0o640)
+
+release_all("private", umask=0)
+assert (mode("private"), mode("private/released")) == (0o700, 0o700)
+check_released("private", 0o700, 0o600)
+
+# A set-group-ID data folder gives its group to all that's released.
+group = 4242 if os.geteuid() == 0 else max([os.getegid(), *os.getgroups()])
+os.mkdir("inherited")
+os.chown("inherited", -1, group)
+os.chmod("inherited", 0o2700)
+release_all("inherited", "--group-read")
+assert (mode("inherited"), mode("inherited/released")) == (0o2710, 0o2750)
+check_released("inherited", 0o750, 0o640)
+assert {os.lstat(path).st_gid for path in below("inherited")} == {group}
+
+# This ACL names a user who has no rights while the mask is empty. Mode 710 would let that user in.
+NOBODY = 2**32 - 1
+entries = [(0x01, 7, NOBODY), (0x02, 7, 4242), (0x04, 0, NOBODY), (0x10, 0, NOBODY), (0x20, 0, NOBODY)]
+acl = struct.pack("<I", 2) + b"".join(struct.pack("<HHI", *entry) for entry in entries)
+os.mkdir("acl")
+try:
+    os.setxattr("acl", "system.posix_acl_access", acl)
+except OSError as error:
+    assert error.errno == errno.ENOTSUP, error
+    print("this disk has no ACLs")
+else:
+    code, log = refusal("acl")
+    assert code == 1 and "has an ACL" in log and mode("acl") == 0o700, log
