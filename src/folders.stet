@@ -2,6 +2,7 @@
 // that it has the sender's checksum, and then moved into place in one step.
 import codec
 import error
+import file_details
 import io
 import sha256
 import tasks
@@ -37,6 +38,14 @@ pub fn release(data: Path, spool_name: Str, manifest: Manifest, readers: Readers
   claim before unpack(_, _, to, _) { to == path_in(staged_path(data, spool_name), manifest) }
   claim before move_if_whole(_, staged, _, _) {
     staged == staged_path(data, spool_name) and unpack returned _
+  }
+
+  // If it's for the group, then its top and its checksum's folder are shared before the move.
+  claim before io.rename_new(from, _, _) {
+    readers == :owner
+      or (share_folders returned _
+        and share_staged(staged: staged_path(data, spool_name)) returned _
+        and (from == staged_path(data, spool_name) or access.open_checksum_folder returned _))
   }
 
   claim unpack.calls.size <= 1 and move_if_whole.calls.size <= 1
@@ -138,8 +147,7 @@ fn unpack(form: io.File, take outline: Outline, to: Path, readers: Readers) {
     io.File.write_at_yielding,
     io.File.close,
     io.Folder.sync_tree,
-    access.share_file,
-    access.share_folder,
+    file_details.set_metadata,
   ]
 
   claim before io.Folder.open_or_create(path) { path == to }
@@ -150,7 +158,13 @@ fn unpack(form: io.File, take outline: Outline, to: Path, readers: Readers) {
 
   claim before io.File.write_at_yielding(file, _, _) { io.Folder.create_new returned file }
 
+  // If it's for the group, so is every file.
+  claim if succeeds and readers == :group {
+    after io.Folder.create_new returned file { access.share_file(file: file) returned _ }
+  }
+
   // The sync comes after everything else.
+  claim before share_folders(_, _) { io.Folder.sync_tree never called }
   claim if succeeds { io.Folder.sync_tree returned _ }
   claim before write_file(_, _, _, _, _) { io.Folder.sync_tree never called }
   claim before io.Folder.make_folders(_, _, _, _) { io.Folder.sync_tree never called }
@@ -183,6 +197,14 @@ fn share_folders(top: io.Folder, outline: Outline) {
 
 // It may become the checksum's folder.
 fn share_staged(staged: Path) {
+  claim never uses files except [
+    files.read,
+    io.Folder.open_to_edit,
+    io.Folder.sync,
+    file_details.set_metadata,
+  ]
+  claim if succeeds { access.share_folder returned _ }
+
   folder = io.Folder.open_to_edit(staged)
   access.share_folder(folder)
   folder.sync()
@@ -205,9 +227,13 @@ fn move_if_whole(data: Path, staged: Path, manifest: Manifest, readers: Readers)
     files.read,
     io.make_folders,
     io.rename_new,
-    access.open_released,
-    access.open_checksum_folder,
+    io.Folder.open_to_edit,
+    io.Folder.sync,
+    file_details.set_metadata,
   ]
+
+  claim before access.open_checksum_folder(path) { path == checksum_folder(data, manifest) }
+  claim never uses access.set_mode except [access.open_released, access.open_checksum_folder]
 
   // What's moved has the sender's checksum, and ends up in that checksum's folder.
   claim before io.rename_new(from, to, is_durable) {

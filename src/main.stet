@@ -89,6 +89,21 @@ claim never uses io.Folder.create_new except [folders.unpack]
 claim never uses io.Folder.make_folders except [folders.unpack]
 claim before io.remove_tree(path, _) { release.staged_path returned path }
 
+// A mode is set in just one place, and only with --group-read.
+claim never uses file_details.set_metadata except [access.set_mode]
+claim never uses access.set_mode except [access.add_rights, access.share_file, access.share_folder]
+claim never uses access.set_mode except [access.open_data, release.try_release]
+
+claim before access.open_data(_) {
+  any cli.read<Options>(_, _, _, _, _) returned options { options.group_read }
+}
+
+claim before serve(_, _, _, readers, _) {
+  any cli.read<Options>(_, _, _, _, _) returned options {
+    options.group_read == (readers == :group)
+  }
+}
+
 data Options is cli.Cli {
   outside: net.Address,  // where the sender's packets arrive, by UDP
   inside: net.Address,   // where operators connect, by TCP

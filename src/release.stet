@@ -1,6 +1,7 @@
 // Checks a transfer that has all of its pieces, and moves it to where the inside can use it.
 import codec
 import error
+import file_details
 import io
 import sha256
 import tasks
@@ -58,6 +59,8 @@ fn with_transfer_locked<R, E>(id: Str, timeout: Duration, f: fn() -> R fails E) 
 }
 
 fn try_release(data: Path, id: Str, readers: Readers) -> Verdict {
+  claim before access.set_mode(_, _, _) { readers == :group }
+
   saved = database.state().transfers.get(id)
   if saved is not some(transfer) or transfer.phase != :checking {
     fail error.other("it has been forgotten")
@@ -101,6 +104,11 @@ pub fn release(data: Path, spool_name: Str, manifest: Manifest, readers: Readers
   // However it ends, it moves or removes the copy that it made, which could fill the disk.
   claim after io.create_new(path, _) returned _ {
     io.rename(from: path) returned _ or io.remove(path) called
+  }
+
+  // If it's for the group, then the copy and its folder are shared before the move.
+  claim before io.rename(_, _, _) {
+    readers == :owner or (access.share_file returned _ and access.open_checksum_folder returned _)
   }
 
   // What's released is a new copy, since a sync of the spool may have failed at some point, and a
@@ -148,14 +156,16 @@ pub fn sweep(data: Path) {
 // A file's only way into the released folder (see the claims in main.stet). A file's folder is
 // named after its checksum, so a release never replaces different contents.
 fn move_if_whole(data: Path, staged: Path, manifest: Manifest, readers: Readers) -> Bool {
-  // Nothing here can change the file between its check and its move.
+  // Nothing here can change the file between its check and its move. Only folders' modes are set.
   claim never uses files except [
     files.read,
     io.make_folders,
     io.rename,
-    access.open_released,
-    access.open_checksum_folder,
+    io.Folder.open_to_edit,
+    io.Folder.sync,
+    file_details.set_metadata,
   ]
+  claim never uses access.set_mode except [access.open_released, access.open_checksum_folder]
   claim checksum_of.calls.size <= 1 and io.rename.calls.size <= 1
 
   // The file that's moved has the sender's checksum, over all of its bytes.
