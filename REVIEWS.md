@@ -49,3 +49,41 @@ Each of these was seen, and the notes allow it or don't speak of it.
 - Default ACLs on `DATA`, and a umask of 000.
 
 Not tried: a full disk, a power cut, and two files with one id.
+
+## 2027-01-09, of bdace7c
+This looks where the review above didn't. The code is the same, and that review's three bugs weren't tried again. All of it was run through the built programs, on loopback, as root.
+
+### Bugs
+**1. Small folders that are sent one after another are lost whole, on a link that loses nothing.**
+
+    for p in $(seq 500); do
+      mkdir -p p/pkg$p
+      for f in $(seq 20); do echo $p $f > p/pkg$p/f$f; done
+    done
+    for p in p/*; do tmp/send $p --to 127.0.0.1:7000; done   # to a new server, with the default options
+
+- Right: all 500 are released. That's 1,500 packets in all, and each folder came whole before the next began. README.md says of small files that come faster than the server takes them, "Faster ones wait in memory, up to 16,384 packets."
+- Seen: in five runs, only 137 to 207 were released, and the other 293 to 363 were gone. Every `send` exited 0, and the socket dropped nothing. The lost ones aren't in `list`, and `missing` gives `error no-such-transfer`, so the operator gets no list for them. Everything that `list` does show is `released`.
+- The only sign is one line in the log, which names one of them: `dropped packets of dcfd9b60c48aa36d pkg220/: too many transfers are unfinished (logged at most once a minute)`.
+- Plain files are lost too, if they follow large releases. After two folders of 90,000 empty files each, 300 one-line files were sent at about 80 a second, which is half of README.md's rate. Three runs lost 17, 78 and none.
+- It depends on how fast the disk releases. Nothing was lost with `--rate 1`, with 500 folders of one file each, or with 1,000 small files alone.
+- NOTES.md does say that packets are dropped while 100 transfers are unfinished. It's counted as a bug all the same, since README.md says that they wait, and nothing here was stray, stuck or short of a piece.
+
+### For the owner to decide
+- **The server deletes what it didn't make, if `DATA` already has a `staging` or a `spool`.** With `own/staging/rel-1.2/x`, `own/spool/mail` and a first start with `--data own`, both were gone 11 seconds later, and the log named neither. NOTES.md allows that, but README.md doesn't warn of it, and `--data .` is an easy thing to type.
+- **A second `--only` replaces the first, without a word.** `--only 1 --only 2` sends one packet and exits 0. A list has a line for each grid, so someone might give an `--only` for each.
+- **`send .` and `send kit//` are refused,** with the rule for names, though the folder's own name is a good one. `./kit/` works.
+- **If `DATA/staging` is removed while the server runs, it isn't made again for a file.** The file stays `checking`, and each try is logged as failed.
+- **`--to` can't be a broadcast address.** The sender says "can't reach that address". Broadcast is one way to cross a link that can't answer ARP.
+
+### Tried, with nothing wrong
+- Two files with one id, from a real collision: 100 bytes (`0123456789` ten times) as `cJjc31+FAj` with piece size 3, 3 rows and 5 columns, and as `cu5JccH+YO` with 5, 8 and 4. The later was ignored and logged, and was released when sent again after a `forget`.
+- 177 runs in which strace gave the server "disk full" from some call on, one I/O error, or a kill, at a write, sync, resize, move, mkdir or chmod. Nothing wrong was released. The list, or a new sending, then finished a file and a folder, with the right modes.
+- Repeated shutdowns and kills during the check of 1.5 GB, none of which counted as a failed try. A kill at a sync of 4 GiB, after which one resend finished it. A store cut to 100 bytes gave exit 4.
+- 10,500 releases with the longest names, of which the last 10,000 were remembered through a restart. 99 unfinished transfers with 16,384 grids each took about 115 MB, and restarted in half a second.
+- Eleven kinds of ICMP error sent to the sender midway, and its pace at 1, 100 and 700 Mbit/s.
+- Root without its power to override modes: unreadable entries in a folder, and a `DATA` whose parent can't be read or written.
+- Every allowed character in a folder's names. A depth of 510 with only 128 file descriptors, and 300 connections without a token as packets came.
+- IPv6 and `localhost`, options in any order, and commands with CRLF, NUL bytes, long ids or a half-closed connection.
+
+Not tried: a power cut, a disk that's really full, a change of the clock, and acting as another user.
