@@ -1511,3 +1511,43 @@ test "a checksum's folder that anyone could change is closed to all but the grou
     expect file.modes() == "750 640"
   })
 }
+
+// ## Deliveries in a row
+
+// Its file fN holds its own number and N.
+fn pkg(number: Int) -> Sample {
+  files = List.filled_by(20, at => ("f{at + 1}", "{number} {at + 1}\n")).sorted()
+  form = files.map(((name, contents)) => "f {contents.size} {name}\n{contents}").join("")
+  laid_out(form, "pkg{number}/", 1200, 16, 16)
+}
+
+// Unlike `send_datagram`, this leaves no time for a release between one and the next.
+fn send_in_a_row(samples: [Sample]) {
+  :ok(socket) = Udp.connect("127.0.0.1", 7000) else panic("the server has that address")
+  for sample in samples {
+    for datagram in sample.datagrams() { expect Udp.write(socket, datagram) is :sent }
+    _ = tasks.yield_now()
+  }
+}
+
+fn names_listed(phase: Str) -> List<Text> {
+  listing = ask("list")
+  listing.lines()
+    .map(line => line.words().list())
+    .filter(words => words.get(2) == phase)
+    .map(words => "{words[1]}")
+}
+
+fn has_logged_a_drop() -> Bool { server_log(0).any(line => line.contains("dropped packets")) }
+
+// test/in_a_row.py sends 500, which take too long here.
+test "folders that are sent in a row are all released" {
+  set_time_limit(120s)
+  folders = List.filled_by(150, at => pkg(at + 1))
+  with_server(() => {
+    send_in_a_row(folders)
+    wait(1m)
+    expect names_listed("released").size == 150 and not has_logged_a_drop()
+    expect folders[149].released_form() == folders[149].contents
+  })
+}
