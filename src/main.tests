@@ -454,6 +454,18 @@ fn Sample.begins_afresh(self) {
 type Interlude = pause | long_pause | restart | crash | power_cut
 type Interludes = List<Interlude> where it.size <= 4
 
+fn pass(interlude: Interlude) {
+  match interlude {
+    :pause => wait(700ms)
+    :long_pause => wait(20s)
+    :restart => send_sigterm()
+    :crash => kill()
+    :power_cut => power_loss()
+  }
+
+  if interlude is :restart | :crash | :power_cut { start([]) }
+}
+
 test "whatever stops a release, and whatever follows, it's logged and can be forgotten" (
   interludes: Interludes,
 ) {
@@ -463,17 +475,7 @@ test "whatever stops a release, and whatever follows, it's logged and can be for
   with_server(() => {
     file.send_into(obstacle)
     expect file.log_lines().any(line => line.contains(obstacle.reason))
-    for interlude in interludes {
-      match interlude {
-        :pause => wait(700ms)
-        :long_pause => wait(20s)
-        :restart => send_sigterm()
-        :crash => kill()
-        :power_cut => power_loss()
-      }
-
-      if interlude is :restart | :crash | :power_cut { start([]) }
-    }
+    for interlude in interludes { pass(interlude) }
 
     staged = files_in("data/spool")[0].replace("spool", "staging")
 
@@ -1549,5 +1551,32 @@ test "folders that are sent in a row are all released" {
     wait(1m)
     expect names_listed("released").size == 150 and not has_logged_a_drop()
     expect folders[149].released_form() == folders[149].contents
+  })
+}
+
+type Burst = Int where 0 <= it <= 20
+type Bursts = List<(Burst, Interlude)> where 1 <= it.size <= 2
+
+test "whatever follows a row of whole deliveries, each is listed and then released" (
+  bursts: Bursts,
+) {
+  set_time_limit(120s)
+  with_server(() => {
+    // These leave just one place among the 100.
+    for number in 0..99 {
+      send_datagram(sample("abcd", "stray-{number}").datagrams()[0])
+    }
+
+    var files = List<Sample>()
+    for (count, interlude) in bursts {
+      burst = List.filled_by(count, at => laid_out("x", "file-{files.size + at}", 1200, 16, 16))
+      send_in_a_row(burst)
+      files.append(burst)
+      expect becomes_true(1m, () => ask("list").ends_with("ok {99 + files.size}"))
+      pass(interlude)
+    }
+
+    wait(1m)
+    expect files.all(file => file.released() == file.contents) and not has_logged_a_drop()
   })
 }

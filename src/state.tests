@@ -145,3 +145,62 @@ test "the store refuses a change that breaks a rule" {
   expect broken_by(:receiving, (state, _) => _ = state.grids.remove(("a", 0)))
     .contains("packet stays")
 }
+
+type Standing = unknown | partial | waiting | failed | ended
+type Event = first_packet | last_packet | failed_try | wrong_checksum | release | forget
+type Slot = Int where 0 <= it < 4
+type Events = List<(Slot, Event)> where it.size <= 40
+
+// The numbers are NOTES.md's, and not the code's.
+test "whatever has happened, a transfer may begin just if 100 aren't unfinished, nor 10,000 waiting" (
+  events: Events,
+) {
+  set_time_limit(120s)
+  others_waiting = each(0, 9_998)
+  var state = State {}, tx = saved_state.fake_tx("", Moment.from_seconds(1))
+  for number in 0..98 { state.put_transfer("partial {number}", 0, :receiving) }
+  for number in 0..others_waiting { state.put_transfer("waiting {number}", 0, :checking) }
+
+  var standings = List.filled(4, Standing.unknown), whole = Arrivals()
+  whole.add(first_cell)
+  for (slot, event) in events {
+    manifest = one_piece("{slot}")
+    id = manifest.id()
+    has_room = 98 + standings.count(it => it is :partial | :failed) < 100
+      and others_waiting + standings.count(it => it == :waiting) < 10_000
+
+    match (standings[slot], event) {
+      (:unknown, :first_packet | :last_packet) => {
+        expect (state.begin(edit tx, manifest) is not none) == has_room
+        if has_room { standings[slot] = :partial }
+      }
+      (_, :first_packet) => expect state.begin(edit tx, manifest) is not none
+      (:waiting | :failed, :failed_try) => {
+        state.note_failed_try(edit tx, id)
+        standings[slot] = :failed
+      }
+      (:waiting | :failed, :wrong_checksum) => {
+        state.settle(edit tx, id, :rejected)
+        standings[slot] = :partial
+      }
+      (:waiting | :failed, :release) => {
+        state.settle(edit tx, id, :released)
+        standings[slot] = :ended
+      }
+      (:partial | :failed | :ended, :forget) => {
+        expect state.forget(edit tx, id) == :forgotten
+        standings[slot] = :unknown
+      }
+      else => {}
+    }
+
+    if standings[slot] == :partial and event == :last_packet {
+      state.record(edit tx, id, Progress { grids: Map.of_pairs([(0, whole)]) })
+      standings[slot] = :waiting
+    }
+  }
+
+  // The sweep takes the spool of none that has yet to be released.
+  expect state.spool_names().size
+    == 98 + others_waiting + standings.count(it => it is :partial | :waiting | :failed)
+}
