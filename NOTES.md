@@ -17,6 +17,7 @@
 11. An unchanged folder always has the same id and pieces, so its list finishes it.
 12. With `--group-read`, the group can read everything that the server puts in `DATA/released`.
 13. `--group-read` lets nobody else change anything in `DATA`, and gives nothing to users outside the group.
+14. Within the limits below, a delivery that arrives whole is never lost because others are waiting for release.
 
 ## Other rules
 - A folder is one transfer, of its packed form. What's said here of a file's pieces, list, checksum and limits goes for that form too.
@@ -29,7 +30,8 @@
 - The same file with another name or layout is another transfer.
 - An id is 8 bytes, so a sender can find two files that share one. If two transfers have the same id, the later one's packets are ignored until the first is forgotten. The log gives the id and both names, whatever the first one's phase. It reports at most one clash a minute, and other warnings don't count toward that.
 - The first copy of a packet is kept. One that's damaged or malformed counts as lost, and so does one that comes when the disk or the server can't take it, or isn't yet saved at a shutdown. The log reports damaged packets at most once a minute, and likewise those that it couldn't save.
-- At most 100 transfers are unfinished. Packets of further ones are dropped until one is released, refused or forgotten. No unfinished transfer expires.
+- A transfer is waiting if it has all its pieces and has had no failed try. It's unfinished if it's `receiving`, or is `checking` after a failed try. Neither kind expires.
+- While 100 are unfinished or 10,000 are waiting, packets of new transfers are dropped and logged. The limits stop no transfer that has begun, so either count can go higher, as when many tries fail.
 - The 10,000 released or refused transfers that began last are remembered, and so is the one that ended last. Their packets are ignored. To have such a file released again, forget it first.
 - A transfer that's `checking` can be forgotten once a try to release it has failed, even after a restart or on a full disk, but not while another try is running. A try that a shutdown or a crash cuts short hasn't failed. If the disk can't save that a try failed, the next try to fail counts instead. A `forget` that can't itself be saved gets `error try-later`.
 - A forgotten or refused transfer's pieces and any staged copy leave the disk at the next sweep, which runs every 10 seconds. It removes whatever no transfer needs from `DATA/spool` and `DATA/staging`, and logs what it can't. In `DATA/staging` that includes whole folders.

@@ -137,7 +137,7 @@ fn find_or_begin(manifest: Manifest) -> Transfer {
   }
 
   database.change(rules.no_caller(), (state, tx) => state.begin(edit tx, manifest))
-    else fail error.other("too many transfers are unfinished")
+    else fail error.other("too many transfers are unfinished, or are waiting for release")
 }
 
 // The first copy of a packet is the one that's kept.

@@ -92,7 +92,7 @@ test "a sweep takes nothing from a spool that's being replaced" {
     save_pieces([0])
 
     // This leaves it too long, as a sync that fails does.
-    spooled = io.open_to_write(spool.path("data", database.state().spool_names()[0]))
+    spooled = io.open_to_write(spool.path("data", database.state().spool_names().keys()[0]))
     spooled.resize(spooled.size() + 1)
     spooled.close()
 

@@ -135,7 +135,7 @@ test "two forgets at once don't take each other for a try" {
 test "a sweep takes the stray copies that it can, and not one that's in use" {
   with saved_state.Store = database.open_in("data/store") {
     begin_blocked_release()
-    in_use = database.state().spool_names()[0]
+    in_use = database.state().spool_names().keys()[0]
     for name in [".snapshot/hourly", "stray", "tree/a/b", "{in_use}/a"] {
       Fs.files["data/staging/{name}"] = []
     }

@@ -7,6 +7,7 @@ import /share/packing { Flaw }
 import ./arrivals { Arrivals }
 
 pub const max_unfinished = 100
+const max_waiting = 10_000
 const max_released = 10_000
 
 // A transfer is `checking` from when it has every piece until its checksum has been compared.
@@ -25,12 +26,17 @@ pub data Transfer {
   has_failed: Bool = false,  // whether a try to release it has failed, since it began `checking`
 }
 
-// `released` has the refused transfers too, which are remembered in the same way.
-pub data TransferIndexes { unfinished: store.Index<Moment>, released: store.Index<Moment> }
+// Each has a limit of its own.
+pub data TransferIndexes {
+  unfinished: store.Index<Moment>,  // those that may need an operator
+  waiting: store.Index<Moment>,     // those that need only their turn to be released
+  released: store.Index<Moment>,    // with the refused ones, which are remembered in the same way
+}
 
 pub TransferIndexes is store.Indexes<Text, Transfer> {
   fn add_keys(edit self, _id: Text, transfer: Transfer) {
     match transfer.phase {
+      :checking if not transfer.has_failed => @waiting.add(transfer.began)
       :receiving | :checking => @unfinished.add(transfer.began)
       :released | :refused => @released.add(transfer.began)
     }
@@ -137,6 +143,7 @@ pub fn State.begin(edit self, edit tx: Tx, manifest: Manifest) -> Transfer? {
   id = manifest.id()
   if not @transfers.has(id) {
     if @transfers.all_by(it => it.unfinished).count() >= max_unfinished { return none }
+    if @transfers.all_by(it => it.waiting).count() >= max_waiting { return none }
     @transfers.insert(id, Transfer { manifest, spool_name: tx.new_id(), began: tx.now })
   } else if @needs_spool(id) {
     _ = @transfers.update(id, transfer => { transfer.spool_name = tx.new_id() })
@@ -244,6 +251,9 @@ pub fn State.forget(edit self, edit tx: Tx, id: Str) -> Forgetting {
   :forgotten
 }
 
-pub fn State.spool_names(self) -> List<Text> {
-  @transfers.all_by(it => it.unfinished).map(row => row.value().spool_name)
+// A sweep looks up every spool in this.
+pub fn State.spool_names(self) -> Set<Text> {
+  unfinished = @transfers.all_by(it => it.unfinished).map(row => row.value().spool_name)
+  waiting = @transfers.all_by(it => it.waiting).map(row => row.value().spool_name)
+  Set.of(unfinished + waiting)
 }

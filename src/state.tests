@@ -77,11 +77,13 @@ test "a refused transfer is among the 10,000, and is displaced in its turn" {
   expect not state.transfers.has("1") and state.transfers.has("2")
 }
 
-test "100 transfers may be unfinished, however many are released" {
+test "100 transfers may be unfinished, however many are released or waiting" {
   var state = State {}, tx = saved_state.fake_tx("", Moment.from_seconds(1))
   state.release("done", 0)
   state.refuse("bad", 0)
-  state.put_transfer("checking", 0, :checking)
+  state.put_transfer("waiting", 0, :checking)
+  state.put_transfer("failed", 0, :checking)
+  state.note_failed_try(edit tx, "failed")
   for number in 2..=100 {
     expect state.begin(edit tx, one_piece("{number}")) is not none
   }
