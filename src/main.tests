@@ -1580,3 +1580,42 @@ test "whatever follows a row of whole deliveries, each is listed and then releas
     expect files.all(file => file.released() == file.contents) and not has_logged_a_drop()
   })
 }
+
+// ## The first start
+
+fn own_folder() -> List<Text> { addresses + ["--data", "own"] }
+
+// Returns what the server logged as it refused to start, having checked that it touched nothing.
+fn refusal_of_own() -> Text {
+  before = stats_at("own")
+  server = start_command(own_folder().join(" "))
+  expect server.wait_for_exit(5s) == 1 and stats_at("own") == before
+  server.stderr()
+}
+
+test "a first start is refused if the spool or the staging folder has something in it" {
+  (file, has_store, named) = each(
+    ("own/staging/rel-1.2/x", false, "own/staging"),
+    ("own/spool/mail", false, "own/spool"),
+    ("own/spool/mail", true, "own/spool"),
+  )
+  with_stopped_server(() => {
+    write_file(file, "mine")
+    if has_store { make_folder_with("own/store", 0o755) }
+    for _ in 0..2 { expect refusal_of_own().contains(named) }
+  })
+}
+
+test "empty ones are no obstacle, and nor is anything else" {
+  file = numbers_txt()
+  with_stopped_server(() => {
+    for name in ["spool", "staging"] { make_folder_with("own/{name}", 0o755) }
+    write_file("own/notes", "mine")
+    start_and_wait(own_folder())
+    file.send_all_but([])
+    wait(sweep_interval * 2)
+    expect read_file("own/released/{codec.hex(file.manifest.checksum)}/numbers.txt")
+      == file.contents
+    expect read_file("own/notes") == "mine"
+  })
+}
