@@ -1619,3 +1619,55 @@ test "empty ones are no obstacle, and nor is anything else" {
     expect read_file("own/notes") == "mine"
   })
 }
+
+table Belonging | path: Path              | is_in_the_way: Bool {
+  notes         | "own/notes"             | false
+  empty_spool   | "own/spool"             | false
+  empty_staging | "own/staging"           | false
+  empty_store   | "own/store"             | false
+  spooled       | "own/spool/mail"        | true
+  hidden        | "own/staging/.keep"     | true
+  staged        | "own/staging/rel-1.2/x" | true
+  staged_folder | "own/staging/empty"     | true
+  spooled_link  | "own/spool/dangling"    | true
+  stored        | "own/store/stock"       | false
+  blank_state   | "own/store/state.0"     | false
+  released      | "own/released/by-hand"  | false
+  nested        | "own/old/spool/mail"    | false
+}
+
+fn Belonging.make(self) {
+  match self {
+    :empty_spool | :empty_staging | :empty_store | :staged_folder => make_folder_with(@path, 0o755)
+    :spooled_link => on_disk(() => {
+      io.make_folders("own/spool")
+      file_details.make_symlink("nowhere", @path)
+    })
+    :blank_state => write_file(@path.display(), "")
+    else => write_file(@path.display(), "mine")
+  }
+}
+
+type Belongings = List<Belonging> where 1 <= it.size <= 4
+
+test "whatever a folder holds before its first start, it's refused untouched or loses nothing" (
+  belongings: Belongings,
+) {
+  with_stopped_server(() => {
+    for belonging in Set.of(belongings) { belonging.make() }
+    if belongings.any(it => it.is_in_the_way) {
+      for _ in 0..2 { expect refusal_of_own().contains("own/s") }
+      return
+    }
+
+    before = stats_at("own").map(it => it.0)
+    for _ in 0..2 {
+      start_and_wait(own_folder())
+      wait(sweep_interval * 2)
+    }
+
+    expect Set.of(stats_at("own").map(it => it.0)).has_all(Set.of(before))
+    expect count_files_containing("mine")
+      == Set.of(belongings).count(it => it is :notes | :stored | :released | :nested)
+  })
+}
