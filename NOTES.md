@@ -18,6 +18,7 @@
 12. With `--group-read`, the group can read everything that the server puts in `DATA/released`.
 13. `--group-read` lets nobody else change anything in `DATA`, and gives nothing to users outside the group.
 14. Within the limits below, a delivery that arrives whole is never lost because others are waiting for release.
+15. The server never clears away what was in `DATA` before its first start.
 
 ## Other rules
 - A folder is one transfer, of its packed form. What's said here of a file's pieces, list, checksum and limits goes for that form too.
@@ -35,6 +36,7 @@
 - The 10,000 released or refused transfers that began last are remembered, and so is the one that ended last. Their packets are ignored. To have such a file released again, forget it first.
 - A transfer that's `checking` can be forgotten once a try to release it has failed, even after a restart or on a full disk, but not while another try is running. A try that a shutdown or a crash cuts short hasn't failed. If the disk can't save that a try failed, the next try to fail counts instead. A `forget` that can't itself be saved gets `error try-later`.
 - A forgotten or refused transfer's pieces and any staged copy leave the disk at the next sweep, which runs every 10 seconds. It removes whatever no transfer needs from `DATA/spool` and `DATA/staging`, and logs what it can't. In `DATA/staging` that includes whole folders.
+- If `DATA` holds no state that a server saved, and its `spool` or `staging` has anything in it or can't be listed, the server names that folder and exits 1. It creates, changes and removes nothing. A saved state is anything in `store/state.0` or `store/state.1`, so a `DATA` that has lost its store is refused too, until those folders are emptied.
 - A release needs room for a second copy of the file. If the disk fails or fills, that copy is removed, and it's tried again until it works or is forgotten. Each failed try is logged, with the transfer's id, its name and the reason. After a crash, the same file may be put in place twice.
 - If a sync of a transfer's pieces fails or a crash interrupts it, or a power cut soon follows it, they're copied to a new file when its next packet comes. That needs room for the copy. No packets are saved meanwhile, which can be 20 seconds for 4 GiB.
 - The server never removes a released file or folder.

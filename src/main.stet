@@ -126,7 +126,8 @@ fn main() {
   tokens = config.tokens_from_env("TOKENS")
   data: Path = options.data?.path() else "data"
   readers: Readers = if options.group_read { :group } else { :owner }
-  with saved_state.Store = database.open_in("{data}/store") {
+  check_before_first_start(data)
+  with saved_state.Store = database.open_in(store_folder(data)) {
     io.make_folders(spool.folder(data))
     release.make_folders(data)
     if readers == :group {
@@ -136,6 +137,28 @@ fn main() {
     socket = net.listen_udp(options.outside.host, options.outside.port)
     database.upkeep().run(() => serve(socket, options.inside, data, readers, tokens))
   }
+}
+
+fn store_folder(data: Path) -> Path { "{data}/store" }
+
+// The sweep clears these two folders, so the server can't take over ones that are in use. This has
+// to come before the store is opened, since that saves a state.
+fn check_before_first_start(data: Path) {
+  claim never uses files except [files.read]
+
+  if has_saved_state(data) { return }
+  for folder in [spool.folder(data), release.staging_folder(data)] {
+    if io.exists(folder) and not io.list_names(folder).is_empty() {
+      fail error.other("{folder} isn't empty, and the server would clear it, so use another --data")
+    }
+  }
+}
+
+// The store keeps its journal in these two files. If they hold anything else, it won't open.
+fn has_saved_state(data: Path) -> Bool {
+  ["state.0", "state.1"].any(name => {
+    io.stat("{store_folder(data)}/{name}") is some(found) and found.size > 0
+  })
 }
 
 // The only name allowed is localhost, since the system may take another, such as "0", for them all.

@@ -127,7 +127,7 @@ pub fn release(data: Path, spool_name: Str, manifest: Manifest, readers: Readers
   :rejected
 }
 
-fn staging_folder(data: Path) -> Path { "{data}/staging" }
+pub fn staging_folder(data: Path) -> Path { "{data}/staging" }
 
 pub fn staged_path(data: Path, spool_name: Str) -> Path { "{staging_folder(data)}/{spool_name}" }
 
