@@ -3,6 +3,7 @@ import codec
 import file_details
 import sha256
 import tasks
+import unix { Metadata }
 import server/scenarios {
   becomes_true, checkpoint, close, count_writes_containing, kill, remove_file, run_command,
   server_log, count_files_containing, write_file, power_loss, read_file, wait, send_sigterm,
@@ -1207,10 +1208,12 @@ fn start_private() { start_and_wait(addresses) }
 
 fn start_shared() { start_and_wait(addresses + ["--group-read"]) }
 
-fn mode_at(path: Path) -> Int {
+fn metadata_at(path: Path) -> Metadata {
   found = main_host().run_function(() => file_details.metadata(path, false) catch _ { none })
-  found?.mode else panic("nothing is there")
+  found else panic("nothing is there")
 }
+
+fn mode_at(path: Path) -> Int { metadata_at(path).mode }
 
 fn modes(paths: [Path]) -> Text { paths.map(path => mode_at(path).to_radix(8)).join(" ") }
 
@@ -1669,5 +1672,86 @@ test "whatever a folder holds before its first start, it's refused untouched or 
     expect Set.of(stats_at("own").map(it => it.0)).has_all(Set.of(before))
     expect count_files_containing("mine")
       == Set.of(belongings).count(it => it is :notes | :stored | :released | :nested)
+  })
+}
+
+// ## Other groups and users
+
+const stranger = 4242
+
+fn group_at(path: Path) -> Int { metadata_at(path).group }
+
+fn give_group(path: Path, group: Int, mode: Int) {
+  on_disk(() => {
+    io.make_folders(path)
+    file_details.chown(path, none, group)
+    file_details.chmod(path, mode)
+  })
+}
+
+fn names_both_groups(line: Str, path: Str) -> Bool {
+  line.contains("{path} has group {stranger}") and line.contains("group 0")
+}
+
+fn Sample.checksum_folder(self) -> Path { "data/released/{codec.hex(@manifest.checksum)}" }
+
+test "a data folder of another group is refused, unless everyone may enter it" {
+  mode = each(0o700, 0o750, 0o705)
+  with_stopped_server(() => {
+    give_group("data", stranger, mode)
+    expect names_both_groups(failure_to_share(), "data") and mode_at("data") == mode
+  })
+}
+
+// This disk, unlike Linux, gives a new folder no set-group-ID bit. So test/group_read.py has the
+// data folder that passes its group on.
+test "a data folder of another group is left as it is if it's open to all" {
+  file = numbers_txt()
+  with_stopped_server(() => {
+    give_group("data", stranger, 0o755)
+    start_shared()
+    file.send_all_but([])
+    expect top_modes() == "755 750" and file.modes() == "750 640" and group_at(file.place()) == 0
+  })
+}
+
+test "a data folder that's in use gets a new group once all that's in it has" {
+  copied = copy_txt()
+  with_stopped_server(() => {
+    start_private()
+    numbers_txt().send_all_but([])
+    send_sigterm()
+    give_group("data", stranger, 0o2700)
+    give_group("data/released", stranger, 0o2700)
+    expect names_both_groups(failure_to_share(), "data") and top_modes() == "2700 2700"
+
+    on_disk(
+      () => for entry in io.walk("data", _ => true) {
+        file_details.chown(entry.path, none, stranger)
+        if entry.stat.kind == :folder { file_details.chmod(entry.path, 0o2700) }
+      }
+    )
+
+    start_shared()
+    copied.send_all_but([])
+    expect copied.modes() == "750 640" and group_at(copied.place()) == stranger
+  })
+}
+
+test "nothing is put in a checksum's folder for as long as it has another group" {
+  (earlier, later) = each((numbers_txt(), copy_txt()), (kit("twin/"), kit()))
+  folder = earlier.checksum_folder()
+  with_stopped_server(() => {
+    start_private()
+    earlier.send_all_but([])
+    give_group(folder, stranger, 0o700)
+    start_shared()
+    later.send_all_but([])
+    expect later.status().starts_with("checking") and mode_at(folder) == 0o700
+    expect later.log_lines().any(line => names_both_groups(line, folder.display()))
+
+    give_group(folder, 0, 0o700)
+    wait(1m)
+    expect later.modes() == if later.manifest.is_folder() { "750 750" } else { "750 640" }
   })
 }

@@ -91,6 +91,19 @@ assert (mode("inherited"), mode("inherited/released")) == (0o2710, 0o2750)
 check_released("inherited", 0o750, 0o640)
 assert {os.lstat(path).st_gid for path in below("inherited")} == {group}
 
+# Without that bit, another group is refused. The bit can still be set after that.
+if group != os.getegid():
+    os.mkdir("other")
+    os.chown("other", -1, group)
+    os.chmod("other", 0o700)
+    code, log = refusal("other")
+    assert code == 1 and f"other has group {group}" in log and f"group {os.getegid()}" in log, log
+    assert mode("other") == 0o700
+    os.chmod("other", 0o2700)
+    release_all("other", "--group-read")
+    check_released("other", 0o750, 0o640)
+    assert {os.lstat(path).st_gid for path in below("other")} == {group}
+
 # This ACL names a user who has no rights while the mask is empty. Mode 710 would let that user in.
 NOBODY = 2**32 - 1
 entries = [(0x01, 7, NOBODY), (0x02, 7, 4242), (0x04, 0, NOBODY), (0x10, 0, NOBODY), (0x20, 0, NOBODY)]
