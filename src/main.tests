@@ -1755,3 +1755,78 @@ test "nothing is put in a checksum's folder for as long as it has another group"
     expect later.modes() == if later.manifest.is_folder() { "750 750" } else { "750 640" }
   })
 }
+
+table Bits   | mode: Int {
+  closed     | 0o700
+  for_group  | 0o750
+  for_others | 0o705
+  passable   | 0o711
+  open       | 0o755
+}
+
+data Setup { is_strangers: Bool, bits: Bits, passes_group_on: Bool }
+
+fn Setup.apply(self, path: Path) {
+  group = if @is_strangers { stranger } else { 0 }
+  give_group(path, group, @bits.mode | if @passes_group_on { 0o2000 } else { 0 })
+}
+
+// The disk is asked, and not the server's code.
+fn group_given_in(folder: Path) -> Int {
+  on_disk(() => io.save("{folder}/probe", ""))
+  group = group_at("{folder}/probe")
+  on_disk(() => io.remove("{folder}/probe"))
+  group
+}
+
+// Whether all of the group's members have these rights, whatever other groups they're in.
+fn members_may(rights: Int, path: Path, group: Int) -> Bool {
+  found = metadata_at(path)
+  ((found.mode >> 3) & rights) == rights
+    and (found.group == group or (found.mode & rights) == rights)
+}
+
+test "whichever groups the folders have, that of the files can read them, and no other gains" (
+  top: Setup,
+  released: Setup,
+  staging: Setup,
+  checksum: Setup?,
+) {
+  // On this disk, the set-group-ID bit wouldn't reach the inside of a staged folder.
+  sent = kit(
+    if staging.is_strangers and staging.passes_group_on { "form" } else { each("kit/", "form") }
+  )
+  folder = sent.checksum_folder()
+  with_stopped_server(() => {
+    var setups: List<(Path, Setup)> = [
+      ("data", top),
+      ("data/released", released),
+      ("data/staging", staging),
+    ]
+    if checksum is some(setup) { setups.push((folder, setup)) }
+    for (path, setup) in setups { setup.apply(path) }
+    before = setups.map(((path, _)) => (path, metadata_at(path)))
+
+    group = group_given_in("data/staging")
+    may_start = (group_at("data") == group or members_may(0o1, "data", group))
+      and (group_at("data/released") == group or members_may(0o5, "data/released", group))
+
+    if may_start {
+      start_shared()
+      sent.resend([0])
+      expect sent.status().starts_with("released") == (group_at(folder) == group)
+      if group_at(folder) == group {
+        expect members_may(0o1, "data", group) and members_may(0o5, "data/released", group)
+        expect members_may(0o5, folder, group) and members_may(0o4, sent.place(), group)
+        expect group_at(sent.place()) == group
+      }
+    } else {
+      _ = failure_to_share()
+    }
+
+    for (path, was) in before {
+      expect group_at(path) == was.group
+      expect mode_at(path) == was.mode or (may_start and was.group == group)
+    }
+  })
+}
