@@ -2,6 +2,7 @@
 
 ## Open questions
 - `--group-read` has to let the group into a folder without taking a right away, and mustn't let anyone change anything. Those clash if a closed folder hides a right to write, as when `DATA` has 700 and `DATA/released` has 770. Rule 13 wins: the server names the path and refuses. Should it remove that right instead?
+- For a file, the server makes the checksum's folder in `DATA/released`, so that takes its group from there. If just one of `DATA/released` and `DATA/staging` has the set-group-ID bit, for a group that isn't the server's, the start can pass and yet each file's tries fail, on a folder that the server made itself. The log says why, and README.md's way to change the group mends it. Should the start refuse that too?
 
 ## Rules that must always hold
 1. Nothing is ever sent toward the outside sender.
@@ -16,7 +17,7 @@
 10. Nothing that a sender puts in a folder can create, change or remove anything outside that folder.
 11. An unchanged folder always has the same id and pieces, so its list finishes it.
 12. With `--group-read`, the group can read everything that the server puts in `DATA/released`.
-13. `--group-read` lets nobody else change anything in `DATA`, and gives nothing to users outside the group.
+13. `--group-read` gives nothing to any group but that of the files it releases, nor to users outside that group, and lets nobody else change anything in `DATA`.
 14. Within the limits below, a delivery that arrives whole is never lost because others are waiting for release.
 15. The server never clears away what was in `DATA` before its first start.
 
@@ -58,4 +59,7 @@
 - What counts is whether the option is on when a transfer is released. Earlier releases keep their modes, and so does a folder that's already in its place, even if a crash came just after it was put there. A file that's put in place again gets new modes, which are private without the option.
 - With the option, a checksum's folder gets 750 just before something is put in it. It's left as it is for a folder that's already in its place, and for a file whose place a folder has taken.
 - With the option, the start adds the group's right to enter `DATA`, and to enter and list `DATA/released`. They keep every other bit of their modes, and one that has those rights already isn't changed. If either is a link, that goes for where it leads. If it can't be done, the server says why and exits 1. A start without the option takes nothing back.
+- The group is the one that a newly released file gets. At the start, the server goes by Linux's rule: it's that of `DATA/staging` if that has the set-group-ID bit, and otherwise the server's own. In a release, it goes by the staged copy.
+- If `DATA` or `DATA/released` has another group, it's left as it is where both that group and others already have the rights that are needed. Otherwise the server names the path and both groups, by number, changes no mode and exits 1. If `DATA` is the one, it creates nothing either. If `DATA/released` comes to have another group later, the same rule fails each try.
+- A try to put something in a checksum's folder that has another group fails, whatever its mode, and the log names it and both groups.
 - The server won't let the group into a folder if it would then reach something that the group or others may write. Nor will it change the mode of anything that has an ACL, since that could give rights to the users whom the ACL names. At the start either gives exit 1, and in a release the try fails. So does a disk that doesn't keep a mode.

@@ -3,6 +3,8 @@ import error
 import file_details { Opened }
 import io
 import tasks
+import unix { Metadata, Process }
+import ./release { staging_folder }
 
 pub type Readers = owner | group
 
@@ -10,34 +12,61 @@ const group_may_list = 0o040
 const group_may_enter = 0o010
 const group_may_write = 0o020
 const shared_folder_mode = 0o750
+const passes_group_on = 0o2000
 const all_rights = 0o777
 
 // These cover others too, which is what the group counts as where a file has another group.
 const non_owners_may_enter = 0o011
 const non_owners_may_write = 0o022
 
+// "The group" is the one that a newly released file gets, and that's made in the staging folder.
+fn group_of_new_files(data: Path) -> Int {
+  // If there's no staging folder yet, it will take after `data`.
+  parent = file_details.metadata(staging_folder(data), true) else file_details.metadata(data, true)
+  if parent is some(found) and (found.mode & passes_group_on) != 0 { return found.group }
+  Process.group()
+}
+
+pub fn group_of(staged: Path) -> Int {
+  file_details.metadata(staged, false)?.group else fail io.error(staged, :missing)
+}
+
+// This comes before anything is made, so that `data` can still be told to pass its group on.
+pub fn check_data(data: Path) {
+  claim never uses files except [files.read]
+
+  found = file_details.metadata(data, true) else return
+  check_group(data.display(), found, group_may_enter, group_of_new_files(data))
+}
+
 // Lets the group through `data` and into its released folder, and takes no right away.
 pub fn open_data(data: Path) {
   claim if succeeds {
-    add_rights(data, 0o010) returned _ and open_released(data) returned _
+    any group_of_new_files(_) returned group {
+      add_rights(data, 0o010, group) returned _ and open_released(data, group) returned _
+    }
   }
 
-  open_released(data)
-  add_rights(data, group_may_enter)
+  group = group_of_new_files(data)
+  open_released(data, group)
+  add_rights(data, group_may_enter, group)
 }
 
 // A release does this too, since it makes that folder again if someone has moved it away.
-pub fn open_released(data: Path) {
-  add_rights("{data}/released", group_may_list | group_may_enter)
+pub fn open_released(data: Path, group: Int) {
+  add_rights("{data}/released", group_may_list | group_may_enter, group)
 }
 
 // It leaves what's in the folder as it is.
-pub fn open_checksum_folder(path: Path) {
+pub fn open_checksum_folder(path: Path, group: Int) {
+  claim before share_folder(_) { found_group(group) }
   claim before share_folder(folder) { check_before_opening(folder: folder) returned _ }
   claim before io.Folder.sync(folder, _) { share_folder(folder) returned _ }
   claim if succeeds { io.Folder.sync returned _ }
 
   folder = io.Folder.open_to_edit(path)
+  found = file_details.metadata_of(folder)
+  if found.group != group { fail has_other_group(folder.name, found, group) }
   check_before_opening(folder, shared_folder_mode)
   share_folder(folder)
   folder.sync()
@@ -61,8 +90,14 @@ pub fn share_folder(folder: io.Folder) {
 // The group may read but not write, others may do nothing, and there's no special bit.
 spec fn is_for_group_to_read(mode: Int) -> Bool { (mode & 0o7067) == 0o040 }
 
-fn add_rights(path: Path, rights: Int) {
+spec fn found_group(group: Int) -> Bool {
+  any file_details.metadata_of(_) returned found { found.group == group }
+}
+
+fn add_rights(path: Path, rights: Int, group: Int) {
   proved require rights is 0o010 | 0o050
+
+  claim before set_mode(_, _, _) { found_group(group) }
 
   // It keeps every bit, and adds none but the group's rights to list and to enter.
   claim before set_mode(_, _, new_mode) {
@@ -76,13 +111,26 @@ fn add_rights(path: Path, rights: Int) {
   }
 
   folder = io.Folder.open_to_edit(path)
-  mode = file_details.metadata_of(folder).mode
-  if (mode & rights) != rights {
-    check_before_opening(folder, mode | rights)
-    set_mode(folder, folder.name, mode | rights)
+  found = file_details.metadata_of(folder)
+  check_group(folder.name, found, rights, group)
+  if (found.mode & rights) != rights {
+    check_before_opening(folder, found.mode | rights)
+    set_mode(folder, folder.name, found.mode | rights)
   }
 
   folder.sync()
+}
+
+// Where a folder has another group, a reader may be in that too, or may count among the others.
+fn check_group(name: Str, found: Metadata, rights: Int, group: Int) {
+  for_everyone = rights | (rights >> 3)
+  if found.group != group and (found.mode & for_everyone) != for_everyone {
+    fail has_other_group(name, found, group)
+  }
+}
+
+fn has_other_group(name: Str, found: Metadata, group: Int) -> error.Error {
+  error.other("the folder {name} has group {found.group}, but released files get group {group}")
 }
 
 // A right to write does nothing behind a closed folder, so opening one could give that right.

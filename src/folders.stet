@@ -232,7 +232,7 @@ fn move_if_whole(data: Path, staged: Path, manifest: Manifest, readers: Readers)
     file_details.set_metadata,
   ]
 
-  claim before access.open_checksum_folder(path) { path == checksum_folder(data, manifest) }
+  claim before access.open_checksum_folder(path, _) { path == checksum_folder(data, manifest) }
   claim never uses access.set_mode except [access.open_released, access.open_checksum_folder]
 
   // What's moved has the sender's checksum, and ends up in that checksum's folder.
@@ -252,10 +252,10 @@ fn move_if_whole(data: Path, staged: Path, manifest: Manifest, readers: Readers)
   // `staged` becomes the checksum's folder, so that a try which ends early leaves no empty one.
   folder = checksum_folder(data, manifest)
   io.make_folders("{data}/released")
-  if readers == :group { access.open_released(data) }
+  if readers == :group { access.open_released(data, access.group_of(staged)) }
   io.rename_new(staged, folder) catch io.Error { reason: :exists, .. } {
     io.make_folders(folder)  // Whatever made it may have crashed before its name was synced.
-    if readers == :group { access.open_checksum_folder(folder) }
+    if readers == :group { access.open_checksum_folder(folder, access.group_of(staged)) }
     io.rename_new(unpacked, path_in(folder, manifest))
   }
 }

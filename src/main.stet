@@ -127,17 +127,23 @@ fn main() {
   data: Path = options.data?.path() else "data"
   readers: Readers = if options.group_read { :group } else { :owner }
   check_before_first_start(data)
+  if readers == :group {
+    access.check_data(data) catch e { fail shut_out("{e}") }
+  }
+
   with saved_state.Store = database.open_in(store_folder(data)) {
     io.make_folders(spool.folder(data))
     release.make_folders(data)
     if readers == :group {
-      access.open_data(data) catch e { fail error.other("couldn't let the group in: {e}") }
+      access.open_data(data) catch e { fail shut_out("{e}") }
     }
 
     socket = net.listen_udp(options.outside.host, options.outside.port)
     database.upkeep().run(() => serve(socket, options.inside, data, readers, tokens))
   }
 }
+
+fn shut_out(reason: LogLine) -> error.Error { error.other("couldn't let the group in: {reason}") }
 
 fn store_folder(data: Path) -> Path { "{data}/store" }
 

@@ -1689,8 +1689,9 @@ fn give_group(path: Path, group: Int, mode: Int) {
   })
 }
 
+// The log puts some paths in quotes.
 fn names_both_groups(line: Str, path: Str) -> Bool {
-  line.contains("{path} has group {stranger}") and line.contains("group 0")
+  line.replace("\"", "").contains("{path} has group {stranger}") and line.contains("group 0")
 }
 
 fn Sample.checksum_folder(self) -> Path { "data/released/{codec.hex(@manifest.checksum)}" }

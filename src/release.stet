@@ -191,8 +191,9 @@ fn move_if_whole(data: Path, staged: Path, manifest: Manifest, readers: Readers)
   // The group is let in first, in case of a crash, but not for a move that's bound to fail.
   if readers == :group {
     if io.stat_no_follow(place)?.kind == :folder { fail io.error(place, :is_folder) }
-    access.open_released(data)
-    access.open_checksum_folder(folder)
+    group = access.group_of(staged)
+    access.open_released(data, group)
+    access.open_checksum_folder(folder, group)
   }
 
   io.rename(staged, place)

@@ -97,7 +97,8 @@ if group != os.getegid():
     os.chown("other", -1, group)
     os.chmod("other", 0o700)
     code, log = refusal("other")
-    assert code == 1 and f"other has group {group}" in log and f"group {os.getegid()}" in log, log
+    assert code == 1 and f"other has group {group}" in log.replace('"', ""), log
+    assert f"group {os.getegid()}" in log, log
     assert mode("other") == 0o700
     os.chmod("other", 0o2700)
     release_all("other", "--group-read")
