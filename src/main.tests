@@ -1831,3 +1831,34 @@ test "whichever groups the folders have, that of the files can read them, and no
     }
   })
 }
+
+fn give_owner(path: Path, user: Int) { on_disk(() => file_details.chown(path, user, none)) }
+
+test "the server won't start if the group would then reach another user's folder" {
+  path: Path = each(numbers_txt().checksum_folder(), "data/spool")
+  with_stopped_server(() => {
+    start_private()
+    numbers_txt().send_all_but([])
+    send_sigterm()
+    give_owner(path, stranger)
+    expect failure_to_share().contains(path.display()) and mode_at("data") == 0o700
+  })
+}
+
+test "a checksum's folder stays closed for as long as another user owns it, or what's in it" {
+  (earlier, later) = (kit("twin/"), kit(each("kit/", "form")))
+  path = each(earlier.checksum_folder(), earlier.place())
+  with_stopped_server(() => {
+    start_private()
+    earlier.resend([0])
+    start_shared()
+    give_owner(path, stranger)
+    later.resend([0])
+    expect later.log_lines().any(line => line.contains(path.display()))
+    expect later.status().starts_with("checking") and earlier.modes() == "700 700"
+
+    give_owner(path, 0)
+    wait(1m)
+    expect later.status().starts_with("released") and earlier.modes() == "750 700"
+  })
+}
