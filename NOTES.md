@@ -62,4 +62,4 @@
 - The group is the one that a newly released file gets. At the start, the server goes by Linux's rule: it's that of `DATA/staging` if that has the set-group-ID bit, and otherwise the server's own. In a release, it goes by the staged copy.
 - If `DATA` or `DATA/released` has another group, it's left as it is where both that group and others already have the rights that are needed. Otherwise the server names the path and both groups, by number, changes no mode and exits 1. If `DATA` is the one, it creates nothing either. If `DATA/released` comes to have another group later, the same rule fails each try.
 - A try to put something in a checksum's folder that has another group fails, whatever its mode, and the log names it and both groups.
-- The server won't let the group into a folder if it would then reach something that the group or others may write. Nor will it change the mode of anything that has an ACL, since that could give rights to the users whom the ACL names. At the start either gives exit 1, and in a release the try fails. So does a disk that doesn't keep a mode.
+- The server won't let the group into a folder if it would then reach something that the group or others may write, or that belongs to neither the server's user nor root. That goes for the closed folder itself, and for a link's owner, but not for a folder that the group may already enter. Nor will it change the mode of anything that has an ACL, since that could give rights to the users whom the ACL names. At the start either gives exit 1, and in a release the try fails. So does a disk that doesn't keep a mode.

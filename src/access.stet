@@ -14,6 +14,7 @@ const group_may_write = 0o020
 const shared_folder_mode = 0o750
 const passes_group_on = 0o2000
 const all_rights = 0o777
+const root = 0
 
 // These cover others too, which is what the group counts as where a file has another group.
 const non_owners_may_enter = 0o011
@@ -135,24 +136,41 @@ fn has_other_group(name: Str, found: Metadata, group: Int) -> error.Error {
 
 // A right to write does nothing behind a closed folder, so opening one could give that right.
 fn check_before_opening(folder: io.Folder, new_mode: Int) {
-  if (file_details.metadata_of(folder).mode & group_may_enter) != 0 { return }
+  top = file_details.metadata_of(folder)
+  if (top.mode & group_may_enter) != 0 { return }
   if (new_mode & group_may_write) != 0 { fail could_change(folder.name) }
-  for entry in folder.walk(enter: name => has_any_right(folder, name, non_owners_may_enter)) {
-    if has_any_right(folder, entry.name, non_owners_may_write) {
-      fail could_change(folder.name_of(entry.name))
-    }
+  check_owner(folder.name, top)
+
+  entries = folder.walk(enter: name => {
+    look_up(folder, name) is some(found) and has_any_right(found, non_owners_may_enter)
+  })
+
+  for entry in entries {
+    found = look_up(folder, entry.name) else continue
+    if has_any_right(found, non_owners_may_write) { fail could_change(folder.name_of(entry.name)) }
+    check_owner(folder.name_of(entry.name), found)
   }
 }
 
-// A link's own mode means nothing.
-fn has_any_right(folder: io.Folder, name: Str, rights: Int) -> Bool {
+fn look_up(folder: io.Folder, name: Str) -> Metadata? {
   if not tasks.yield_now() { fail folder.error(name, :canceled) }
-  found = file_details.metadata_in(folder, name) else return false
+  file_details.metadata_in(folder, name)
+}
+
+// A link's own mode means nothing.
+fn has_any_right(found: Metadata, rights: Int) -> Bool {
   found.kind != :link and (found.mode & rights) != 0
 }
 
 fn could_change(name: Str) -> error.Error {
   error.other("the group could then change {name}, so run `chmod go-w` on that first")
+}
+
+// An owner can give itself the right to write, and may be in the group.
+fn check_owner(name: Str, found: Metadata) {
+  if found.user != root and found.user != Process.user() {
+    fail error.other("user {found.user} could then change {name}, so run `chown` on that first")
+  }
 }
 
 fn set_mode(file: any Opened, name: Str, mode: Int) {
