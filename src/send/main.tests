@@ -151,6 +151,35 @@ test "nothing is sent if a list is given in both ways" {
   })
 }
 
+test "nothing is sent if an option is given twice, and it's named" {
+  (option, first, second) = each(
+    ("--only", " 1", " 2"),
+    ("--only", " 1", " 1"),
+    ("--only", "=1", " 2"),
+    ("--only-from", " list", " folder/list"),
+    ("--to", " 127.0.0.1:7000", " 127.0.0.1:7000"),
+    ("--id", " 89507a20b27d04fb", " 89507a20b27d04fb"),
+    ("--piece-size", " 600", " 1200"),
+    ("--rows", " 8", " 16"),
+    ("--columns", " 8", " 16"),
+    ("--rate", " 1", " 100"),
+  )
+
+  with_list("2\n", () => {
+    start = if option == "--to" { "numbers.txt" } else { numbers_to_server }
+    result = run_command("{start} {option}{first} {option}{second}")
+    expect result.exit_code == 2 and result.stderr.lines()[0].contains(option)
+    expect pieces_arrived().is_empty()
+  })
+}
+
+test "one --only can name several pieces" {
+  with_list("", () => {
+    expect run_command("{numbers_to_server} --only '1 2'").stdout == "89507a20b27d04fb 2 packets\n"
+    expect pieces_arrived() == [1, 2]
+  })
+}
+
 test "a file is sent as usual if it has the id that's given" {
   with_list("", () => {
     result = run_command("{numbers_to_server} --id 89507a20b27d04fb")
