@@ -49,6 +49,7 @@
 - A disk that can't keep a folder as it was sent, because it ignores case or modes, fails each try.
 - `--inside` has to be one IP address, or `localhost`. A wildcard or another name, such as `0`, could let the outside get replies. It may share the IP address of `--outside`. What the machine itself sends, such as ARP or ICMP, is up to its firewall and the link.
 - `--only-from` takes what `--only` does, at any length. A list may be in any order, and a piece that it names twice is sent once. An empty one sends nothing. A file that can't be read, or has a bad word, gives exit 1, and giving both options gives exit 2.
+- Given any option twice, even with the same value, the sender names it, sends nothing and exits 2. The server takes an option's last value.
 - Resending scattered pieces takes no longer than sending the whole file, though the sender still reads all of it.
 - The sender carries on if the network reports that a packet wasn't delivered, and fails if one can't leave the machine.
 - The sender fails if a file has grown by the time it reads the last grid, or is longer than its size says, as a device is. It can't tell that a file will grow later, so send only finished ones.

@@ -43,7 +43,7 @@ data Options {
 Options is cli.Cli { file as "FILE" }
 
 fn main() -> u8 {
-  options = cli.read<Options>("send") catch e { return cli.report(e) }
+  options = cli.read<Options>("send", reject_repeats: true) catch e { return cli.report(e) }
   if options.only is not none and options.only_from is not none {
     return cli.report(cli.invalid("send", "give --only or --only-from, but not both"))
   }
