@@ -1,7 +1,6 @@
 # Notes
 
 ## Open questions
-- `--group-read` has to let the group into a folder without taking a right away, and mustn't let anyone change anything. Those clash if a closed folder hides a right to write, as when `DATA` has 700 and `DATA/released` has 770. Rule 13 wins: the server names the path and refuses. Should it remove that right instead?
 - For a file, the server makes the checksum's folder in `DATA/released`, so that takes its group from there. If just one of `DATA/released` and `DATA/staging` has the set-group-ID bit, for a group that isn't the server's, the start can pass and yet each file's tries fail, on a folder that the server made itself. The log says why, and README.md's way to change the group mends it. Should the start refuse that too?
 
 ## Rules that must always hold
@@ -40,6 +39,7 @@
 - If `DATA` holds no state that a server saved, and its `spool` or `staging` has anything in it or can't be listed, the server names that folder and exits 1. It creates, changes and removes nothing. A saved state is anything in `store/state.0` or `store/state.1`, so a `DATA` that has lost its store is refused too, until those folders are emptied.
 - A release needs room for a second copy of the file. If the disk fails or fills, that copy is removed, and it's tried again until it works or is forgotten. Each failed try is logged, with the transfer's id, its name and the reason. After a crash, the same file may be put in place twice.
 - If a sync of a transfer's pieces fails or a crash interrupts it, or a power cut soon follows it, they're copied to a new file when its next packet comes. That needs room for the copy. No packets are saved meanwhile, which can be 20 seconds for 4 GiB.
+- `DATA` may be a link, but `DATA/released` can't be one that leads out of `DATA`. The server then exits 1.
 - The server never removes a released file or folder.
 - A folder's form is only judged once its checksum matches. If it then breaks a rule, the transfer is `refused`, and its id, its name and the reason are logged once.
 - Whatever is already in a folder's place is never changed. If it has exactly the form's entries and bytes, the transfer is `released`, and otherwise the try fails. Whether a file's owner may run it counts, but its other permissions and its times don't. A link never matches.
@@ -56,11 +56,11 @@
 - The sender follows a link that's given as the folder itself, but none below it. Two names for one file are sent as two files.
 - The sender fails if an entry of a folder has vanished, or a file has changed size, at any time before it finishes. If that's before it reads the last grid, it holds that grid back. It doesn't notice an entry that's added after it has listed the folder.
 - With `--id`, the sender sends nothing unless the transfer has that id. Another id gives exit 1 and both ids, and an ID that isn't 16 lowercase hex digits gives exit 2.
-- With `--group-read`, a released file has mode 640. In a released folder, a file that can be run has 750, any other file 640, and every folder 750. Without it they have 700 or 600. The umask makes no difference, and no owner or group is changed.
+- With `--group-read`, a released file has mode 640. In a released folder, a file that can be run has 750, any other file 640, and every folder 750. Without it they have 700 or 600. No owner or group is changed. The modes are promised only for a umask that leaves the owner's rights, and any such umask gives the same ones.
 - What counts is whether the option is on when a transfer is released. Earlier releases keep their modes, and so does a folder that's already in its place, even if a crash came just after it was put there. A file that's put in place again gets new modes, which are private without the option.
 - With the option, a checksum's folder gets 750 just before something is put in it. It's left as it is for a folder that's already in its place, and for a file whose place a folder has taken.
 - With the option, the start adds the group's right to enter `DATA`, and to enter and list `DATA/released`. They keep every other bit of their modes, and one that has those rights already isn't changed. If either is a link, that goes for where it leads. If it can't be done, the server says why and exits 1. A start without the option takes nothing back.
 - The group is the one that a newly released file gets. At the start, the server goes by Linux's rule: it's that of `DATA/staging` if that has the set-group-ID bit, and otherwise the server's own. In a release, it goes by the staged copy.
 - If `DATA` or `DATA/released` has another group, it's left as it is where both that group and others already have the rights that are needed. Otherwise the server names the path and both groups, by number, changes no mode and exits 1. If `DATA` is the one, it creates nothing either. If `DATA/released` comes to have another group later, the same rule fails each try.
 - A try to put something in a checksum's folder that has another group fails, whatever its mode, and the log names it and both groups.
-- The server won't let the group into a folder if it would then reach something that the group or others may write, or that belongs to neither the server's user nor root. That goes for the closed folder itself, and for a link's owner, but not for a folder that the group may already enter. Nor will it change the mode of anything that has an ACL, since that could give rights to the users whom the ACL names. At the start either gives exit 1, and in a release the try fails. So does a disk that doesn't keep a mode.
+- The server won't let the group into a folder if it would then reach something that the group or others may write, or that belongs to neither the server's user nor root. That goes for the closed folder itself, and for a link's owner, but not for a folder that the group may already enter. Nor will it change the mode of anything that has an ACL, since that could give rights to the users whom the ACL names. It takes no right away to get round either. At the start either gives exit 1, and in a release the try fails. So does a disk that doesn't keep a mode.
