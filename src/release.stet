@@ -144,7 +144,13 @@ pub fn sweep(data: Path) {
   // As with spools, the state has to be read after the folder.
   names = io.list_names(staging_folder(data))
   in_use = database.state().spool_names()
-  for name in names {
+  for at, name in names {
+    invariant after State.spool_names(_) returned _ {
+      every done in names[..at] {
+        in_use.has(done) or io.remove_tree(staged_path(data, done)) called
+      }
+    }
+
     if not in_use.has(name) {
       io.remove_tree(staged_path(data, name)) catch e {
         Log.line("couldn't remove a staged copy: {e}")
