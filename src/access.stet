@@ -60,7 +60,7 @@ pub fn open_released(data: Path, group: Int) {
 
 // It leaves what's in the folder as it is.
 pub fn open_checksum_folder(path: Path, group: Int) {
-  claim before share_folder(_) { found_group(group) }
+  claim before share_folder(folder) { was_found_with_group(folder, group) }
   claim before share_folder(folder) { check_before_opening(folder: folder) returned _ }
   claim before io.Folder.sync(folder, _) { share_folder(folder) returned _ }
   claim if succeeds { io.Folder.sync returned _ }
@@ -91,14 +91,16 @@ pub fn share_folder(folder: io.Folder) {
 // The group may read but not write, others may do nothing, and there's no special bit.
 spec fn is_for_group_to_read(mode: Int) -> Bool { (mode & 0o7067) == 0o040 }
 
-spec fn found_group(group: Int) -> Bool {
-  any file_details.metadata_of(_) returned found { found.group == group }
+spec fn was_found_with_group(folder: io.Folder, group: Int) -> Bool {
+  any file_details.metadata_of<io.Folder>(asked) returned found {
+    asked.name == folder.name and found.group == group
+  }
 }
 
 fn add_rights(path: Path, rights: Int, group: Int) {
   proved require rights is 0o010 | 0o050
 
-  claim before set_mode(_, _, _) { found_group(group) }
+  claim before set_mode<io.Folder>(folder, _, _) { was_found_with_group(folder, group) }
 
   // It keeps every bit, and adds none but the group's rights to list and to enter.
   claim before set_mode(_, _, new_mode) {
