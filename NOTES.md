@@ -2,6 +2,7 @@
 
 ## Open questions
 - For a file, the server makes the checksum's folder in `DATA/released`, so that takes its group from there. If just one of `DATA/released` and `DATA/staging` has the set-group-ID bit, for a group that isn't the server's, the start can pass and yet each file's tries fail, on a folder that the server made itself. The log says why, and README.md's way to change the group mends it. Should the start refuse that too?
+- A file's release replaces a file that's already at `DATA/released/SHA256/NAME`, even one that was there before the first start. That's taken as a new delivery of it, and not as clearing it away. Should rule 15 cover it too?
 
 ## Rules that must always hold
 1. Nothing is ever sent toward the outside sender.
