@@ -1,9 +1,5 @@
 # Notes
 
-## Open questions
-- For a file, the server makes the checksum's folder in `DATA/released`, so that takes its group from there. If just one of `DATA/released` and `DATA/staging` has the set-group-ID bit, for a group that isn't the server's, the start can pass and yet each file's tries fail, on a folder that the server made itself. The log says why, and README.md's way to change the group mends it. Should the start refuse that too?
-- A file's release replaces a file that's already at `DATA/released/SHA256/NAME`, even one that was there before the first start. That's taken as a new delivery of it, and not as clearing it away. Should rule 15 cover it too?
-
 ## Rules that must always hold
 1. Nothing is ever sent toward the outside sender.
 2. Whatever row and column repair can rebuild is rebuilt, byte for byte.
@@ -19,7 +15,7 @@
 12. With `--group-read`, the group can read everything that the server puts in `DATA/released`.
 13. `--group-read` gives nothing to any group but that of the files it releases, nor to users outside that group, and lets nobody else change anything in `DATA`.
 14. Within the limits below, a delivery that arrives whole is never lost because others are waiting for release.
-15. The server never clears away what was in `DATA` before its first start.
+15. The server never clears away what was in `DATA` before its first start. A file's release may replace a file at its own place, since that's a delivery.
 
 ## Other rules
 - A folder is one transfer, of its packed form. What's said here of a file's pieces, list, checksum and limits goes for that form too.
@@ -63,5 +59,6 @@
 - With the option, the start adds the group's right to enter `DATA`, and to enter and list `DATA/released`. They keep every other bit of their modes, and one that has those rights already isn't changed. If either is a link, that goes for where it leads. If it can't be done, the server says why and exits 1. A start without the option takes nothing back.
 - The group is the one that a newly released file gets. At the start, the server goes by Linux's rule: it's that of `DATA/staging` if that has the set-group-ID bit, and otherwise the server's own. In a release, it goes by the staged copy.
 - If `DATA` or `DATA/released` has another group, it's left as it is where both that group and others already have the rights that are needed. Otherwise the server names the path and both groups, by number, changes no mode and exits 1. If `DATA` is the one, it creates nothing either. If `DATA/released` comes to have another group later, the same rule fails each try.
+- The start needn't refuse a `DATA` in which only one of `released` and `staging` passes on another group. Each file's tries then fail, and the log says why.
 - A try to put something in a checksum's folder that has another group fails, whatever its mode, and the log names it and both groups.
 - The server won't let the group into a folder if it would then reach something that the group or others may write, or that belongs to neither the server's user nor root. That goes for the closed folder itself, and for a link's owner, but not for a folder that the group may already enter. Nor will it change the mode of anything that has an ACL, since that could give rights to the users whom the ACL names. It takes no right away to get round either. At the start either gives exit 1, and in a release the try fails. So does a disk that doesn't keep a mode.
