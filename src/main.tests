@@ -5,9 +5,9 @@ import sha256
 import tasks
 import unix { Metadata }
 import server/scenarios {
-  becomes_true, checkpoint, close, count_writes_containing, kill, remove_file, run_command,
-  server_log, count_files_containing, write_file, power_loss, read_file, wait, send_sigterm,
-  set_disk_fault, start, udp_connect_to, write_bytes, main_host, start_command, udp_listen_at,
+  becomes_true, checkpoint, close, count_writes_containing, kill, run_command, server_log,
+  count_files_containing, write_file, power_loss, read_file, wait, send_sigterm, set_disk_fault,
+  start, udp_connect_to, write_bytes, main_host, start_command, udp_listen_at,
 }
 import /share/cutting
 import /share/manifest { Manifest }
@@ -18,11 +18,22 @@ import ./state { max_unfinished }
 with scenarios
 
 const token = "0123456789abcdef"
+const addresses: List<Text> = ["--outside", "127.0.0.1:7000", "--inside", "127.0.0.1:8090"]
 
-fn with_server(scenario: fn()) {
-  settings = ["--outside", "127.0.0.1:7000", "--inside", "127.0.0.1:8090", "TOKENS=ann:{token}"]
-  scenarios.run(main, settings: settings.map(setting => setting[..]), () => {
+fn run_scene(autostart: Bool, scenario: fn()) {
+  settings = addresses + ["TOKENS=ann:{token}"]
+  scenarios.run(main, autostart: autostart, settings: settings.map(setting => setting[..]), () => {
     udp_connect_to("sender", 7000)
+    scenario()
+  })
+}
+
+fn with_server(scenario: fn()) { run_scene(autostart: true, scenario) }
+
+// The scenario starts the server itself, and begins with no data folder.
+fn with_stopped_server(scenario: fn()) {
+  run_scene(autostart: false, () => {
+    on_disk(() => io.remove("data"))
     scenario()
   })
 }
@@ -106,9 +117,15 @@ fn Sample.resend(self, pieces: [Int]) {
   wait(1s)
 }
 
-fn Sample.folder(self) -> Text { "data/released/{codec.hex(@manifest.checksum)}" }
+fn Sample.checksum_folder(self, data: Path = "data") -> Path {
+  "{data}/released/{codec.hex(@manifest.checksum)}"
+}
 
-fn Sample.released(self) -> Text? { read_file("{@folder()}/{@manifest.name}") }
+fn Sample.place(self, data: Path = "data") -> Path {
+  "{@checksum_folder(data)}/{@manifest.bare_name()}"
+}
+
+fn Sample.released(self, data: Path = "data") -> Text? { read_file(@place(data).display()) }
 
 // Signs in on a new connection, and returns the reply to one command.
 fn ask(command: Str, connection: Str = "operator") -> Text {
@@ -270,7 +287,7 @@ test "a clash is logged each minute, whatever holds the id and whatever else is 
     match holder {
       :receiving => first.resend([0])
       :rejected => Sample { ..first, contents: second.contents }.send_all_but([])
-      :checking => first.send_with_release_blocked()
+      :checking => first.send_into(:file_for_folder)
       :released => first.send_all_but([])
     }
 
@@ -346,13 +363,6 @@ fn numbers_up_to(last: Int, name: Str) -> Sample {
 
 fn numbers_txt() -> Sample { numbers_up_to(5000, "numbers.txt") }
 
-// A plain file is put where its folder should go.
-fn Sample.send_with_release_blocked(self) {
-  write_file(@folder(), "in the way")
-  @send_all_but([])
-  wait(2s)
-}
-
 // Returns the lines of the log that name the file, by both its id and its name.
 fn Sample.log_lines(self) -> List<Text> {
   server_log(0).filter(line => line.contains(@id()) and line.contains(@manifest.name))
@@ -365,9 +375,9 @@ fn files_in(folder: Str) -> List<Text> {
 test "a release that has failed is logged, and can be forgotten" {
   file = numbers_txt()
   with_server(() => {
-    file.send_with_release_blocked()
+    file.send_into(:file_for_folder)
     expect ask("forget 89507a20b27d04fb") == "ok" and ask("list") == "ok 0"
-    remove_file(file.folder())
+    file.clear(:file_for_folder)
     wait(1m)
     for folder in ["released", "spool", "staging"] { expect files_in("data/{folder}").is_empty() }
 
@@ -379,11 +389,11 @@ test "a release that has failed is logged, and can be forgotten" {
 test "a release that has failed can be forgotten after a restart, and then begins afresh" {
   file = numbers_txt()
   with_server(() => {
-    file.send_with_release_blocked()
+    file.send_into(:file_for_folder)
     start([])
     wait(2s)
     expect ask("forget 89507a20b27d04fb") == "ok"
-    remove_file(file.folder())
+    file.clear(:file_for_folder)
     file.resend(List.filled_by(19, piece => piece))
     wait(1m)
     expect file.status() == "receiving pieces=19/20 rebuilt=0 rejected=0"
@@ -396,8 +406,8 @@ test "a release that has failed can be forgotten after a restart, and then begin
 test "a release that has failed is tried again, if nobody forgets it" {
   file = numbers_txt()
   with_server(() => {
-    file.send_with_release_blocked()
-    remove_file(file.folder())
+    file.send_into(:file_for_folder)
+    file.clear(:file_for_folder)
     wait(1m)
     expect file.status() == "released pieces=20/20 rebuilt=0 rejected=0"
     expect file.released() == file.contents
@@ -413,15 +423,17 @@ table Obstacle    | reason: Str {
 // Sends the file, and has its release meet the obstacle from the first try on.
 fn Sample.send_into(self, obstacle: Obstacle) {
   match obstacle {
-    :file_for_folder => write_file(@folder(), "in the way")
-    :folder_for_file => write_file("{@folder()}/{@manifest.name}/x", "in the way")
+    :file_for_folder => write_file(@checksum_folder().display(), "in the way")
+    :folder_for_file => write_file("{@place().display()}/x", "in the way")
     :full_disk => set_disk_fault(:stalled("data/staging"))
   }
 
-  @resend(List.filled_by(@manifest.piece_count(), piece => piece))
   if obstacle == :full_disk {
+    @resend(List.filled_by(@manifest.piece_count(), piece => piece))
     main_host().edit_disk(disk => disk.free_bytes = 0)
     set_disk_fault(:ok)
+  } else {
+    @send_all_but([])
   }
 
   wait(500ms)
@@ -429,11 +441,7 @@ fn Sample.send_into(self, obstacle: Obstacle) {
 
 fn Sample.clear(self, obstacle: Obstacle) {
   match obstacle {
-    :file_for_folder => remove_file(@folder())
-    :folder_for_file => {
-      folder: Path = "data/released/{codec.hex(@manifest.checksum)}"
-      main_host().run_function(() => io.remove_tree(folder))
-    }
+    :file_for_folder | :folder_for_file => on_disk(() => io.remove_tree(@checksum_folder()))
     :full_disk => main_host().edit_disk(disk => disk.free_bytes = 1_000_000_000)
   }
 }
@@ -849,14 +857,14 @@ test "two senders and an operator can act at once" {
 
 test "the operator's port can't be opened on every address" {
   inside = each(":8090", "0.0.0.0:8090", "[::]:8090", "[::ffff:0.0.0.0]:8090")
-  scenarios.run(main, autostart: false, settings: ["TOKENS=ann:{token}"], () => {
+  with_stopped_server(() => {
     result = run_command("--outside 127.0.0.1:7000 --inside '{inside}'")
     expect result.exit_code == 2 and result.stderr.contains("has to name one address")
   })
 }
 
 test "a name for every address is refused too, even if a UDP socket has that port" {
-  scenarios.run(main, autostart: false, settings: ["TOKENS=ann:{token}"], () => {
+  with_stopped_server(() => {
     udp_listen_at("another program", 8090)
     server = start_command("--outside 127.0.0.1:7000 --inside 0:8090")
     expect server.wait_for_exit(5s) == 2 and server.stderr().contains("has to name one address")
@@ -865,7 +873,7 @@ test "a name for every address is refused too, even if a UDP socket has that por
 
 test "the operator's port can be opened on one address, or on localhost" {
   inside = each("127.0.0.1:8090", "[::1]:8090", "localhost:8090")
-  scenarios.run(main, autostart: false, settings: ["TOKENS=ann:{token}"], () => {
+  with_stopped_server(() => {
     server = start_command("--outside 127.0.0.1:7000 --inside '{inside}'")
     wait(5s)
     server.signal(:term)
@@ -880,10 +888,6 @@ fn tools() -> Sample { laid_out(tools_form(), "tools/", 1200, 16, 16) }
 // It's one piece, so that a simulation's faults fall on its release.
 fn small_folder(name: Str = "kit/") -> Sample {
   laid_out("d 0 a\nx 2 a/b\nhif 3 c\nbye", name, 1200, 16, 16)
-}
-
-fn Sample.place(self) -> Path {
-  "data/released/{codec.hex(@manifest.checksum)}/{@manifest.bare_name()}"
 }
 
 // Packs the released folder, if it's there, with none of the program's code. It also checks that
@@ -1188,17 +1192,6 @@ test "a folder that has no room leaves nothing, and is released later or forgott
 
 // ## Letting the group read
 
-const addresses: List<Text> = ["--outside", "127.0.0.1:7000", "--inside", "127.0.0.1:8090"]
-
-// The scenario starts the server itself, and begins with no data folder.
-fn with_stopped_server(scenario: fn()) {
-  scenarios.run(main, autostart: false, settings: ["TOKENS=ann:{token}"], () => {
-    on_disk(() => io.remove("data"))
-    udp_connect_to("sender", 7000)
-    scenario()
-  })
-}
-
 fn start_and_wait(arguments: [Text]) {
   start(arguments)
   expect becomes_true(5s, () => ask("list").contains("ok "))
@@ -1288,9 +1281,7 @@ test "a server that finds the data in use changes no mode" {
 fn copy_txt() -> Sample { numbers_up_to(5000, "copy.txt") }
 
 // Returns the modes of the checksum's folder, and of what was released in it.
-fn Sample.modes(self) -> Text {
-  modes(["data/released/{codec.hex(@manifest.checksum)}", @place()])
-}
+fn Sample.modes(self) -> Text { modes([@checksum_folder(), @place()]) }
 
 test "a file is released for the group to read" {
   file = numbers_txt()
@@ -1332,7 +1323,7 @@ test "a file that can't be put in its place leaves its checksum's folder closed"
   with_stopped_server(() => {
     start_shared()
     make_folder_with(file.place(), 0o700)
-    make_folder_with("data/released/{codec.hex(file.manifest.checksum)}", 0o700)
+    make_folder_with(file.checksum_folder(), 0o700)
     file.send_all_but([])
     expect file.log_lines().any(line => line.contains("it's a folder"))
     expect file.modes() == "700 700"
@@ -1449,8 +1440,7 @@ test "whatever fails, the group can read a folder that goes beside a private one
     earlier.resend([0])
     start_shared()
     simulate(() => folder.resend([0]))
-    expect names_in("data/released/{codec.hex(folder.manifest.checksum)}") == ["twin"]
-      or folder.kit_modes() == shared_kit
+    expect names_in(folder.checksum_folder()) == ["twin"] or folder.kit_modes() == shared_kit
 
     wait(1m)
     folder.resend([0])
@@ -1511,7 +1501,7 @@ test "a checksum's folder that anyone could change is closed to all but the grou
   file = one_grid()
   with_stopped_server(() => {
     start_shared()
-    make_folder_with("data/released/{codec.hex(file.manifest.checksum)}", 0o777)
+    make_folder_with(file.checksum_folder(), 0o777)
     file.send_all_but([])
     expect file.modes() == "750 640"
   })
@@ -1617,8 +1607,7 @@ test "empty ones are no obstacle, and nor is anything else" {
     start_and_wait(own_folder())
     file.send_all_but([])
     wait(sweep_interval * 2)
-    expect read_file("own/released/{codec.hex(file.manifest.checksum)}/numbers.txt")
-      == file.contents
+    expect file.released("own") == file.contents
     expect read_file("own/notes") == "mine"
   })
 }
@@ -1693,8 +1682,6 @@ fn give_group(path: Path, group: Int, mode: Int) {
 fn names_both_groups(line: Str, path: Str) -> Bool {
   line.replace("\"", "").contains("{path} has group {stranger}") and line.contains("group 0")
 }
-
-fn Sample.checksum_folder(self) -> Path { "data/released/{codec.hex(@manifest.checksum)}" }
 
 test "a data folder of another group is refused, unless everyone may enter it" {
   mode = each(0o700, 0o750, 0o705)
