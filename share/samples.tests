@@ -1,14 +1,15 @@
-// A folder that the tests of both programs use, and its packed form.
+// A text and a folder that the tests of both programs use, and that folder's packed form.
 import file_details
 import io
 
 pub const tools_checksum = "3f8a0e6db9a9124e5ac769d29a435a260ce702832c1423028fbeb5eabc1e9921"
 
-fn numbers() -> Text { List.filled_by(5000, at => "{at + 1}\n").join("") }
+// The output of `seq last`.
+pub fn seq(last: Int) -> Text { List.filled_by(last, at => "{at + 1}\n").join("") }
 
 pub fn tools_form() -> Text {
   "f 4 .npmrc\na=1\nd 0 bin\nx 10 bin/run\n#!/bin/sh\nd 0 empty\nd 0 lib\nf 0 lib-notes\n"
-    + "d 0 lib/@acme\nf 3 lib/@acme/café menu.txt\nhi\nf 23893 lib/numbers.txt\n{numbers()}"
+    + "d 0 lib/@acme\nf 3 lib/@acme/café menu.txt\nhi\nf 23893 lib/numbers.txt\n{seq(5000)}"
 }
 
 pub fn make_tools(top: Path, backward: Bool = false) {
@@ -17,7 +18,7 @@ pub fn make_tools(top: Path, backward: Bool = false) {
     ("bin/run", "#!/bin/sh\n"),
     ("lib-notes", ""),
     ("lib/@acme/café menu.txt", "hi\n"),
-    ("lib/numbers.txt", numbers()),
+    ("lib/numbers.txt", seq(5000)),
   ]
   var folders: List<Text> = ["bin", "empty", "lib/@acme"]
   if backward {

@@ -12,7 +12,8 @@ import server/scenarios {
 import /share/cutting
 import /share/manifest { Manifest }
 import /share/packet
-import /share/samples { tools_checksum, tools_form }
+import /share/samples { seq, tools_checksum, tools_form }
+import /share/scene_disk { on_disk }
 import ./state { max_unfinished }
 
 with scenarios
@@ -49,6 +50,8 @@ fn laid_out(contents: Str, name: Str, piece_size: Int, rows: Int, columns: Int) 
 
 // Its grids have three rows and three columns of two-byte pieces.
 fn sample(contents: Str, name: Str = "tool.tar") -> Sample { laid_out(contents, name, 2, 3, 3) }
+
+fn in_default_layout(contents: Str, name: Str) -> Sample { laid_out(contents, name, 1200, 16, 16) }
 
 fn one_grid() -> Sample { sample("abcdefghijklmnopq") }
 
@@ -356,12 +359,7 @@ test "a file that has no room to be released leaves what room there is to the ot
   })
 }
 
-// The output of `seq last`, in the sender's default layout.
-fn numbers_up_to(last: Int, name: Str) -> Sample {
-  laid_out(List.filled_by(last, at => "{at + 1}\n").join(""), name, 1200, 16, 16)
-}
-
-fn numbers_txt() -> Sample { numbers_up_to(5000, "numbers.txt") }
+fn numbers_txt() -> Sample { in_default_layout(seq(5000), "numbers.txt") }
 
 // Returns the lines of the log that name the file, by both its id and its name.
 fn Sample.log_lines(self) -> List<Text> {
@@ -803,7 +801,7 @@ test "whatever fails as a spool is replaced, its pieces stay, and no draft is le
   })
 }
 
-fn big_txt() -> Sample { numbers_up_to(100_000, "big.txt") }
+fn big_txt() -> Sample { in_default_layout(seq(100_000), "big.txt") }
 
 // A crash during a sync leaves the spool a byte too long, so the next packet has it copied.
 fn restart_as_if_sync_was_cut_short() {
@@ -883,11 +881,11 @@ test "the operator's port can be opened on one address, or on localhost" {
 
 // ## Folders
 
-fn tools() -> Sample { laid_out(tools_form(), "tools/", 1200, 16, 16) }
+fn tools() -> Sample { in_default_layout(tools_form(), "tools/") }
 
 // It's one piece, so that a simulation's faults fall on its release.
 fn small_folder(name: Str = "kit/") -> Sample {
-  laid_out("d 0 a\nx 2 a/b\nhif 3 c\nbye", name, 1200, 16, 16)
+  in_default_layout("d 0 a\nx 2 a/b\nhif 3 c\nbye", name)
 }
 
 // Packs the released folder, if it's there, with none of the program's code. It also checks that
@@ -937,7 +935,7 @@ test "a folder is released with just its entries" {
 }
 
 test "an empty folder is released as one" {
-  folder = laid_out("", "none/", 1200, 16, 16)
+  folder = in_default_layout("", "none/")
   with_server(() => {
     folder.send_all_but([])
     expect ask("list").starts_with("3ac43e1a0f21f859 none/ released")
@@ -987,10 +985,6 @@ test "folders and a file with one checksum are released side by side, even at on
     wait(sweep_interval)
     expect has_no_leftovers()
   })
-}
-
-fn on_disk(change: fn() fails io.Error) {
-  main_host().run_function(() => change() catch e { panic("{e}") })
 }
 
 // Describes what's at a path and below it, so that any change there shows.
@@ -1085,7 +1079,7 @@ test "anything else in a folder's place is left alone, and holds it up until it'
 
 test "of an empty file and an empty folder with one name, the later can only be forgotten" {
   (first, second) = each(("none", "none/"), ("none/", "none"))
-  (earlier, later) = (laid_out("", first, 1200, 16, 16), laid_out("", second, 1200, 16, 16))
+  (earlier, later) = (in_default_layout("", first), in_default_layout("", second))
   with_server(() => {
     earlier.resend([0])
     before = stats_at(earlier.place())
@@ -1110,7 +1104,7 @@ fn bad_folders() -> List<(Sample, Text)> {
     ("f 01 a\nx", "byte 0"),
     ("l 1 a\nx", "byte 0"),
   ]
-  forms.map(((form, reason)) => (laid_out(form, "bad/", 1200, 16, 16), reason))
+  forms.map(((form, reason)) => (in_default_layout(form, "bad/"), reason))
 }
 
 const refused = "refused pieces=1/1 rebuilt=0 rejected=0"
@@ -1135,7 +1129,7 @@ test "a form that breaks the rules is refused for good, and logged once" {
 }
 
 test "a refused path can't put anything of its own in the log" {
-  folder = laid_out("f 0 a\r\u{1b}[2J\n", "bad/", 1200, 16, 16)
+  folder = in_default_layout("f 0 a\r\u{1b}[2J\n", "bad/")
   with_server(() => {
     folder.resend([0])
     expect folder.log_lines() is [line] and line.trim_end().bytes.all(byte => byte >= 32)
@@ -1163,7 +1157,7 @@ test "whatever fails, a folder is whole or absent, and is then released for good
 }
 
 test "whatever fails, a refused folder leaves nothing" {
-  folder = laid_out("d 0 a\nf 1 a/b\nxf 1 b/../../c\ny", "bad/", 1200, 16, 16)
+  folder = in_default_layout("d 0 a\nf 1 a/b\nxf 1 b/../../c\ny", "bad/")
   with_server(() => {
     simulate(() => folder.resend([0]))
     wait(1m)
@@ -1278,7 +1272,7 @@ test "a server that finds the data in use changes no mode" {
   })
 }
 
-fn copy_txt() -> Sample { numbers_up_to(5000, "copy.txt") }
+fn copy_txt() -> Sample { in_default_layout(seq(5000), "copy.txt") }
 
 // Returns the modes of the checksum's folder, and of what was released in it.
 fn Sample.modes(self) -> Text { modes([@checksum_folder(), @place()]) }
@@ -1341,7 +1335,7 @@ test "a released folder that has been moved away is made again for the group" {
 }
 
 test "whatever fails, the group can read a file from the moment that it's there" {
-  file = laid_out("abc", "tool.tar", 1200, 16, 16)
+  file = in_default_layout("abc", "tool.tar")
   with_stopped_server(() => {
     start_shared()
     simulate(() => file.resend([0]))
@@ -1355,7 +1349,7 @@ test "whatever fails, the group can read a file from the moment that it's there"
 }
 
 fn kit(name: Str = "kit/") -> Sample {
-  laid_out("d 0 bin\nx 10 bin/run\n#!/bin/sh\nd 0 empty\nf 3 notes\nhi\n", name, 1200, 16, 16)
+  in_default_layout("d 0 bin\nx 10 bin/run\n#!/bin/sh\nd 0 empty\nf 3 notes\nhi\n", name)
 }
 
 // Those of the checksum's folder, the top, bin, bin/run, empty and notes.
@@ -1368,7 +1362,7 @@ const private_kit = "700 700 700 700 700 600"
 const shared_kit = "750 750 750 750 750 640"
 
 test "a folder is released for the group to read, whatever the umask" {
-  (umask, empty) = (each(0o000, 0o022, 0o077), laid_out("", "none/", 1200, 16, 16))
+  (umask, empty) = (each(0o000, 0o022, 0o077), in_default_layout("", "none/"))
   with_stopped_server(() => {
     main_host().edit_disk(disk => disk.default_umask = umask)
     start_shared()
@@ -1513,7 +1507,7 @@ test "a checksum's folder that anyone could change is closed to all but the grou
 fn pkg(number: Int) -> Sample {
   files = List.filled_by(20, at => ("f{at + 1}", "{number} {at + 1}\n")).sorted()
   form = files.map(((name, contents)) => "f {contents.size} {name}\n{contents}").join("")
-  laid_out(form, "pkg{number}/", 1200, 16, 16)
+  in_default_layout(form, "pkg{number}/")
 }
 
 // Unlike `send_datagram`, this leaves no time for a release between one and the next.
@@ -1562,7 +1556,7 @@ test "whatever follows a row of whole deliveries, each is listed and then releas
 
     var files = List<Sample>()
     for (count, interlude) in bursts {
-      burst = List.filled_by(count, at => laid_out("x", "file-{files.size + at}", 1200, 16, 16))
+      burst = List.filled_by(count, at => in_default_layout("x", "file-{files.size + at}"))
       send_in_a_row(burst)
       files.append(burst)
       expect becomes_true(1m, () => ask("list").ends_with("ok {99 + files.size}"))

@@ -1,33 +1,69 @@
 import file_details
 import server/scenarios { main_host, run_command, start_command, udp_listen_at, wait, write_bytes }
 import /share/grid { Cell, Part }
-import /share/samples { make_tools, tools_form }
+import /share/samples { make_tools, seq, tools_form }
+import /share/scene_disk { on_disk }
 
 with scenarios
 
-const small_layout = "--to 127.0.0.1:7000 --piece-size 2 --rows 2 --columns 2"
+const to_server = "--to 127.0.0.1:7000"
+const numbers_to_server = "numbers.txt {to_server}"
+const small_layout = "{to_server} --piece-size 2 --rows 2 --columns 2"
 
-fn with_files(scenario: fn()) {
-  scenarios.run(main, autostart: false, files: [("in/a.txt", "abcde"), ("a b", "x")], () => {
+// At this pace, each piece takes 66 ms.
+const slow_layout = "{to_server} --piece-size 8192 --rows 1 --columns 2 --rate 1"
+
+// The scenario has these files, and plays the server.
+fn with_disk(files: [(Str, [u8])], scenario: fn()) {
+  scenarios.run(main, autostart: false, files: files, () => {
     udp_listen_at("server", 7000)
     scenario()
   })
 }
 
-fn arrived() -> List<(Part, List<u8>)> {
-  var parts = List<(Part, List<u8>)>()
-  while packet.decode(write_bytes("server", [], 1s).bytes()) is some(decoded) {
-    expect decoded.manifest.name == "a.txt" and decoded.manifest.checksum == sha256.sha256("abcde")
-    parts.push((decoded.part, decoded.payload))
-  }
+fn with_files(scenario: fn()) { with_disk([("in/a.txt", "abcde"), ("a b", "x")], scenario) }
 
-  parts
+// numbers.txt has 20 pieces.
+fn with_list(list: [u8], scenario: fn()) {
+  numbers = seq(5000)
+  with_disk([("numbers.txt", numbers.bytes), ("list", list), ("folder/list", list)], scenario)
 }
+
+fn with_tools(scenario: fn()) {
+  with_disk([], () => {
+    on_disk(() => make_tools("tools"))
+    scenario()
+  })
+}
+
+// Returns the packets that have come since it was last called.
+fn packets_arrived() -> List<Packet> {
+  var packets = List<Packet>()
+  while packet.decode(write_bytes("server", [], 1s).bytes()) is some(got) { packets.push(got) }
+  packets
+}
+
+// Like `packets_arrived`, but they all have to be a.txt's.
+fn parts_arrived() -> List<(Part, List<u8>)> {
+  packets_arrived().map(got => {
+    expect got.manifest.name == "a.txt" and got.manifest.checksum == sha256.sha256("abcde")
+    (got.part, got.payload)
+  })
+}
+
+// Returns the numbers of the pieces that have come, and -1 for any parity.
+fn pieces_arrived() -> List<Int> {
+  packets_arrived().map(got => {
+    if got.part is :piece(cell) { got.manifest.piece_number(got.grid, cell) } else { -1 }
+  })
+}
+
+// ## Files
 
 test "a file is sent as its pieces, and the parity of each row and column" {
   with_files(() => {
     expect run_command("in/a.txt {small_layout}").stdout.ends_with(" 7 packets\n")
-    expect arrived() == [
+    expect parts_arrived() == [
       (:piece(Cell { row: 0, column: 0 }), ['a', 'b']),
       (:piece(Cell { row: 0, column: 1 }), ['c', 'd']),
       (:piece(Cell { row: 1, column: 0 }), ['e']),
@@ -42,15 +78,15 @@ test "a file is sent as its pieces, and the parity of each row and column" {
 test "a resend has only the listed pieces" {
   with_files(() => {
     expect run_command("in/a.txt {small_layout} --only 1-2").exit_code == 0
-    expect arrived().map(part => part.1.utf8_lossy()) == ["cd", "e"]
+    expect parts_arrived().map(part => part.1.utf8_lossy()) == ["cd", "e"]
   })
 }
 
 test "a resend finds its pieces in later grids, from a list of several lines" {
   with_files(() => {
-    layout = "--to 127.0.0.1:7000 --piece-size 1 --rows 1 --columns 2"
+    layout = "{to_server} --piece-size 1 --rows 1 --columns 2"
     expect run_command("in/a.txt {layout} --only '1\n2-3\n4\n2\n'").exit_code == 0
-    expect arrived().map(part => part.1.utf8_lossy()) == ["b", "c", "d", "e"]
+    expect parts_arrived().map(part => part.1.utf8_lossy()) == ["b", "c", "d", "e"]
   })
 }
 
@@ -58,33 +94,11 @@ test "nothing is sent for a missing file, a bad name or a bad list" {
   arguments = each("nothing", "'a b'", "in/a.txt --only 3")
   with_files(() => {
     expect run_command("{arguments} {small_layout}").exit_code == 1
-    expect arrived().is_empty()
+    expect parts_arrived().is_empty()
   })
 }
 
-const numbers_to_server = "numbers.txt --to 127.0.0.1:7000"
-
-// The file is the output of `seq 5000`, which has 20 pieces.
-fn with_list(list: [u8], scenario: fn()) {
-  numbers = List.filled_by(5000, at => "{at + 1}\n").join("")
-  files = [("numbers.txt", numbers.bytes), ("list", list), ("folder/list", list)]
-  scenarios.run(main, autostart: false, files: files, () => {
-    udp_listen_at("server", 7000)
-    scenario()
-  })
-}
-
-// Returns the numbers of the pieces that have come, and -1 for any parity.
-fn pieces_arrived() -> List<Int> {
-  var numbers = List<Int>()
-  while packet.decode(write_bytes("server", [], 1s).bytes()) is some(got) {
-    numbers.push(
-      if got.part is :piece(cell) { got.manifest.piece_number(got.grid, cell) } else { -1 }
-    )
-  }
-
-  numbers
-}
+// ## Lists and ids
 
 test "a list can come from a file" {
   with_list("3 3\n2-4\n", () => {
@@ -205,8 +219,7 @@ test "an id has to be 16 lowercase hex digits" {
   })
 }
 
-// At this pace, each piece takes 66 ms.
-const slow_layout = "--to 127.0.0.1:7000 --piece-size 8192 --rows 1 --columns 2 --rate 1"
+// ## Trouble midway
 
 test "a packet is still sent when the network has refused the one before it" {
   contents = "x".repeat(2 * 8192)
@@ -228,41 +241,18 @@ test "the sender goes on to the end, though the network refuses every packet" {
 
 test "a file that's still being written isn't sent as if it were whole" {
   contents = "x".repeat(3 * 8192)
-  scenarios.run(main, autostart: false, files: [("a.txt", contents.bytes)], () => {
-    udp_listen_at("server", 7000)
+  with_disk([("a.txt", contents.bytes)], () => {
     sender = start_command("a.txt {slow_layout}")
     wait(30ms)
     main_host().edit_disk(disk => disk.files["a.txt"].extend("the rest"))
     expect sender.wait_for_exit(5s) == 1
 
     // Without its last grid, the server can't release the part that was there at first.
-    var grids = Set<Int>()
-    while packet.decode(write_bytes("server", [], 1s).bytes()) is some(got) { grids.add(got.grid) }
-    expect grids.keys() == [0]
+    expect Set.of(packets_arrived().map(got => got.grid)).keys() == [0]
   })
 }
 
 // ## Folders
-
-const to_server = "--to 127.0.0.1:7000"
-
-fn on_disk(change: fn() fails io.Error) {
-  main_host().run_function(() => change() catch e { panic("{e}") })
-}
-
-fn with_tools(scenario: fn()) {
-  scenarios.run(main, autostart: false, () => {
-    on_disk(() => make_tools("tools"))
-    udp_listen_at("server", 7000)
-    scenario()
-  })
-}
-
-fn packets_arrived() -> List<Packet> {
-  var packets = List<Packet>()
-  while packet.decode(write_bytes("server", [], 1s).bytes()) is some(got) { packets.push(got) }
-  packets
-}
 
 test "a folder is sent as its packed form, and nothing is written" {
   path = each("tools", "tools/", "./tools")
@@ -349,8 +339,7 @@ test "a file that vanishes or changes size midway stops the sender, wherever it 
   (name, mishap, is_late) = (each("a", "b", "c"), each(Mishap.all), each(false, true))
   contents = "x".repeat(16_000)
   files = [("top/a", contents.bytes), ("top/b", contents.bytes), ("top/c", contents.bytes)]
-  scenarios.run(main, autostart: false, files: files, () => {
-    udp_listen_at("server", 7000)
+  with_disk(files, () => {
     sender = start_command("top {slow_layout}")
     wait(if is_late { 800ms } else { 30ms })
     on_disk(() => match mishap {
