@@ -22,7 +22,7 @@ import ./release
 import ./spool
 import ./state { database }
 
-const sweep_interval = 10s
+pub const sweep_interval = 10s
 
 // Nothing is ever sent toward the outside sender: the program only listens and receives on UDP.
 claim never uses Udp except [Udp.listen, Udp.receive]

@@ -1,141 +1,29 @@
 // These tests run the real main on a simulated network, disk and clock.
 import codec
 import file_details
-import sha256
-import tasks
-import unix { Metadata }
 import server/scenarios {
-  becomes_true, checkpoint, close, count_writes_containing, kill, run_command, server_log,
-  count_files_containing, write_file, power_loss, read_file, wait, send_sigterm, set_disk_fault,
-  start, udp_connect_to, write_bytes, main_host, start_command, udp_listen_at,
+  becomes_true, checkpoint, count_files_containing, count_writes_containing, main_host, power_loss,
+  read_file, run_command, send_sigterm, server_log, set_disk_fault, start, start_command,
+  udp_connect_to, udp_listen_at, wait, write_bytes, write_file,
 }
-import /share/cutting
-import /share/manifest { Manifest }
 import /share/packet
 import /share/samples { seq, tools_checksum, tools_form }
 import /share/scene_disk { on_disk }
 import ./state { max_unfinished }
+import ./scenes/helpers/disk {
+  files_in, has_no_leftovers, make_folder_with, metadata_at, mode_at, modes, names_in, stats_at,
+  top_modes,
+}
+import ./scenes/helpers/sample {
+  Obstacle, Sample, copy_txt, in_default_layout, kit, laid_out, large_sample, numbers_txt, one_grid,
+  sample, tools,
+}
+import ./scenes/helpers/server {
+  Interlude, addresses, ask, failure_to_share, pass, send_datagram, start_and_wait, start_private,
+  start_shared, token, with_server, with_stopped_server,
+}
 
 with scenarios
-
-const token = "0123456789abcdef"
-const addresses: List<Text> = ["--outside", "127.0.0.1:7000", "--inside", "127.0.0.1:8090"]
-
-fn run_scene(autostart: Bool, scenario: fn()) {
-  settings = addresses + ["TOKENS=ann:{token}"]
-  scenarios.run(main, autostart: autostart, settings: settings.map(setting => setting[..]), () => {
-    udp_connect_to("sender", 7000)
-    scenario()
-  })
-}
-
-fn with_server(scenario: fn()) { run_scene(autostart: true, scenario) }
-
-// The scenario starts the server itself, and begins with no data folder.
-fn with_stopped_server(scenario: fn()) {
-  run_scene(autostart: false, () => {
-    on_disk(() => io.remove("data"))
-    scenario()
-  })
-}
-
-// A file as its sender sees it.
-data Sample { contents: Text, manifest: Manifest }
-
-fn laid_out(contents: Str, name: Str, piece_size: Int, rows: Int, columns: Int) -> Sample {
-  checksum = sha256.sha256(contents)
-  manifest = Manifest { checksum, size: contents.size, piece_size, rows, columns, name }
-  Sample { contents, manifest }
-}
-
-// Its grids have three rows and three columns of two-byte pieces.
-fn sample(contents: Str, name: Str = "tool.tar") -> Sample { laid_out(contents, name, 2, 3, 3) }
-
-fn in_default_layout(contents: Str, name: Str) -> Sample { laid_out(contents, name, 1200, 16, 16) }
-
-fn one_grid() -> Sample { sample("abcdefghijklmnopq") }
-
-fn Sample.id(self) -> Text { @manifest.id() }
-
-// Each grid's pieces are followed by its rows' parity and its columns'. So a full grid is:
-//      0  1  2 |  9
-//      3  4  5 | 10
-//      6  7  8 | 11
-//     12 13 14
-fn Sample.datagrams(self) -> List<List<u8>> {
-  var datagrams = List<List<u8>>()
-  grid_size = @manifest.rows * @manifest.columns * @manifest.piece_size
-  for grid in 0..@manifest.grid_count() {
-    bytes = @contents.bytes[grid * grid_size..].first_items(grid_size)
-    datagrams.append(cutting.grid_packets(@manifest, grid, bytes).map(packet => packet.encode()))
-  }
-
-  datagrams
-}
-
-// Every test sends through here, and so checks that nothing comes back.
-fn send_datagram(datagram: [u8], sender: Str = "sender") {
-  expect write_bytes(sender, datagram, 10ms).end is :gave_up
-}
-
-fn Sample.send_all_but(self, lost: [Int]) {
-  for at, datagram in @datagrams() {
-    if not lost.has(at) { send_datagram(datagram) }
-  }
-
-  wait(1s)  // A file is checked in the background.
-}
-
-// Returns the file's line in the operator's list, without what its manifest says.
-fn Sample.status(self) -> Text {
-  prefix = "{@id()} {@manifest.name} "
-  listing = ask("list")
-  line = listing.lines().first_where(line => line.starts_with(prefix)) else return "unknown"
-  line.trim_prefix(prefix).cut_text(" size=").0
-}
-
-// Returns the numbers that the operator is told to resend.
-fn Sample.missing(self) -> List<Int> {
-  (listed, count) = ask("missing {@id()}").cut_text("ok ")
-  var numbers = List<Int>()
-  for word in listed.words() {
-    (first, last) = word.cut('-')
-    for number in number_in(first)..=number_in(last else first) { numbers.push(number) }
-  }
-
-  expect count == "{numbers.size}"
-  numbers
-}
-
-fn number_in(word: Str) -> Int { word.to_int() else panic("not a number") }
-
-// Each earlier grid has a packet of parity for each row and column.
-fn Sample.resend(self, pieces: [Int]) {
-  datagrams = @datagrams()
-  Manifest { rows, columns, .. } = @manifest
-  for piece in pieces {
-    send_datagram(datagrams[piece + piece / (rows * columns) * (rows + columns)])
-  }
-
-  wait(1s)
-}
-
-fn Sample.checksum_folder(self, data: Path = "data") -> Path {
-  "{data}/released/{codec.hex(@manifest.checksum)}"
-}
-
-fn Sample.place(self, data: Path = "data") -> Path {
-  "{@checksum_folder(data)}/{@manifest.bare_name()}"
-}
-
-fn Sample.released(self, data: Path = "data") -> Text? { read_file(@place(data).display()) }
-
-// Signs in on a new connection, and returns the reply to one command.
-fn ask(command: Str, connection: Str = "operator") -> Text {
-  reply = write_bytes(connection, "auth {token}\n{command}\n", 5s).bytes().utf8_lossy()
-  close(connection)
-  reply.trim_prefix("ok\n").trim_end()
-}
 
 test "a new server has no transfers" {
   with_server(() => { expect ask("list") == "ok 0" })
@@ -338,11 +226,6 @@ test "a packet that can't be saved counts as lost" {
   })
 }
 
-// One row of the largest pieces, so that each has disk blocks of its own.
-fn large_sample(pieces: Int) -> Sample {
-  laid_out("ABCDEFGH".repeat(1024 * pieces), "large.iso", 8192, 1, 32)
-}
-
 test "a file that has no room to be released leaves what room there is to the others" {
   (large, small) = (large_sample(8), one_grid())
   with_server(() => {
@@ -357,17 +240,6 @@ test "a file that has no room to be released leaves what room there is to the ot
     wait(1m)
     expect large.released() == large.contents
   })
-}
-
-fn numbers_txt() -> Sample { in_default_layout(seq(5000), "numbers.txt") }
-
-// Returns the lines of the log that name the file, by both its id and its name.
-fn Sample.log_lines(self) -> List<Text> {
-  server_log(0).filter(line => line.contains(@id()) and line.contains(@manifest.name))
-}
-
-fn files_in(folder: Str) -> List<Text> {
-  main_host().edit_disk(disk => disk.files.keys().filter(path => path.starts_with("{folder}/")))
 }
 
 test "a release that has failed is logged, and can be forgotten" {
@@ -412,38 +284,6 @@ test "a release that has failed is tried again, if nobody forgets it" {
   })
 }
 
-table Obstacle    | reason: Str {
-  file_for_folder | "it isn't a folder"
-  folder_for_file | "it's a folder"
-  full_disk       | "the disk is full"
-}
-
-// Sends the file, and has its release meet the obstacle from the first try on.
-fn Sample.send_into(self, obstacle: Obstacle) {
-  match obstacle {
-    :file_for_folder => write_file(@checksum_folder().display(), "in the way")
-    :folder_for_file => write_file("{@place().display()}/x", "in the way")
-    :full_disk => set_disk_fault(:stalled("data/staging"))
-  }
-
-  if obstacle == :full_disk {
-    @resend(List.filled_by(@manifest.piece_count(), piece => piece))
-    main_host().edit_disk(disk => disk.free_bytes = 0)
-    set_disk_fault(:ok)
-  } else {
-    @send_all_but([])
-  }
-
-  wait(500ms)
-}
-
-fn Sample.clear(self, obstacle: Obstacle) {
-  match obstacle {
-    :file_for_folder | :folder_for_file => on_disk(() => io.remove_tree(@checksum_folder()))
-    :full_disk => main_host().edit_disk(disk => disk.free_bytes = 1_000_000_000)
-  }
-}
-
 // Sends all but the last piece, and checks that nothing of an earlier sending plays a part.
 fn Sample.begins_afresh(self) {
   last = @manifest.piece_count() - 1
@@ -458,20 +298,7 @@ fn Sample.begins_afresh(self) {
   expect @released() == @contents
 }
 
-type Interlude = pause | long_pause | restart | crash | power_cut
 type Interludes = List<Interlude> where it.size <= 4
-
-fn pass(interlude: Interlude) {
-  match interlude {
-    :pause => wait(700ms)
-    :long_pause => wait(20s)
-    :restart => send_sigterm()
-    :crash => kill()
-    :power_cut => power_loss()
-  }
-
-  if interlude is :restart | :crash | :power_cut { start([]) }
-}
 
 test "whatever stops a release, and whatever follows, it's logged and can be forgotten" (
   interludes: Interludes,
@@ -879,46 +706,9 @@ test "the operator's port can be opened on one address, or on localhost" {
   })
 }
 
-// ## Folders
-
-fn tools() -> Sample { in_default_layout(tools_form(), "tools/") }
-
 // It's one piece, so that a simulation's faults fall on its release.
 fn small_folder(name: Str = "kit/") -> Sample {
   in_default_layout("d 0 a\nx 2 a/b\nhif 3 c\nbye", name)
-}
-
-// Packs the released folder, if it's there, with none of the program's code. It also checks that
-// only the server's user has access.
-fn Sample.released_form(self) -> Text? {
-  main_host().run_function(() => form_at(@place()) catch e { panic("{e}") })
-}
-
-fn form_at(top: Path) -> Text? {
-  found = try file_details.metadata(top, false)
-  expect found.mode == 0o700
-  var form = ""
-  for entry in io.walk(top, _ => true).sorted_by(entry => entry.name) {
-    mode = file_details.metadata(entry.path, false)?.mode
-    match (entry.stat.kind, mode) {
-      (:folder, some(0o700)) => form.add("d 0 {entry.name}\n")
-      (:file, some(0o700)) =>
-        form.add("x {entry.stat.size} {entry.name}\n{io.read_text(entry.path)}")
-      (:file, some(0o600)) =>
-        form.add("f {entry.stat.size} {entry.name}\n{io.read_text(entry.path)}")
-      else => expect false
-    }
-  }
-
-  form
-}
-
-fn names_in(folder: Path) -> List<Text> {
-  main_host().run_function(() => io.list_names(folder) catch e { panic("{e}") })
-}
-
-fn has_no_leftovers() -> Bool {
-  names_in("data/spool").is_empty() and names_in("data/staging").is_empty()
 }
 
 test "a folder is released with just its entries" {
@@ -985,25 +775,6 @@ test "folders and a file with one checksum are released side by side, even at on
     wait(sweep_interval)
     expect has_no_leftovers()
   })
-}
-
-// Describes what's at a path and below it, so that any change there shows.
-fn stats_at(top: Path) -> List<(Text, io.Stat)> {
-  var stats = List<(Text, io.Stat)>()
-  on_disk(() => {
-    stat = io.stat_no_follow(top) else panic("nothing is there")
-    stats.push(("", stat))
-    if stat.kind == :folder {
-      stats.append(io.walk(top, _ => true).map(it => (it.name, it.stat)))
-    }
-  })
-
-  stats
-}
-
-fn Sample.release_and_forget(self) {
-  @send_all_but([])
-  expect @status().starts_with("released") and ask("forget {@id()}") == "ok"
 }
 
 test "a folder that's already in its place is released without being touched" {
@@ -1184,42 +955,6 @@ test "a folder that has no room leaves nothing, and is released later or forgott
   })
 }
 
-// ## Letting the group read
-
-fn start_and_wait(arguments: [Text]) {
-  start(arguments)
-  expect becomes_true(5s, () => ask("list").contains("ok "))
-}
-
-fn start_private() { start_and_wait(addresses) }
-
-fn start_shared() { start_and_wait(addresses + ["--group-read"]) }
-
-fn metadata_at(path: Path) -> Metadata {
-  found = main_host().run_function(() => file_details.metadata(path, false) catch _ { none })
-  found else panic("nothing is there")
-}
-
-fn mode_at(path: Path) -> Int { metadata_at(path).mode }
-
-fn modes(paths: [Path]) -> Text { paths.map(path => mode_at(path).to_radix(8)).join(" ") }
-
-fn top_modes() -> Text { modes(["data", "data/released"]) }
-
-fn make_folder_with(path: Path, mode: Int) {
-  on_disk(() => {
-    io.make_folders(path)
-    file_details.chmod(path, mode)
-  })
-}
-
-// Returns what the server logged as it refused to start.
-fn failure_to_share() -> Text {
-  server = start_command("{addresses.join(" ")} --group-read")
-  expect server.wait_for_exit(5s) == 1 and server.stdout().is_empty()
-  server.stderr()
-}
-
 test "the group is let into the released folder and no other, for good" {
   with_stopped_server(() => {
     start_private()
@@ -1271,11 +1006,6 @@ test "a server that finds the data in use changes no mode" {
     expect top_modes() == "700 700"
   })
 }
-
-fn copy_txt() -> Sample { in_default_layout(seq(5000), "copy.txt") }
-
-// Returns the modes of the checksum's folder, and of what was released in it.
-fn Sample.modes(self) -> Text { modes([@checksum_folder(), @place()]) }
 
 test "a file is released for the group to read" {
   file = numbers_txt()
@@ -1346,10 +1076,6 @@ test "whatever fails, the group can read a file from the moment that it's there"
     power_loss()
     expect file.released() == file.contents and file.modes() == "750 640"
   })
-}
-
-fn kit(name: Str = "kit/") -> Sample {
-  in_default_layout("d 0 bin\nx 10 bin/run\n#!/bin/sh\nd 0 empty\nf 3 notes\nhi\n", name)
 }
 
 // Those of the checksum's folder, the top, bin, bin/run, empty and notes.
@@ -1501,8 +1227,6 @@ test "a checksum's folder that anyone could change is closed to all but the grou
   })
 }
 
-// ## Deliveries in a row
-
 // Its file fN holds its own number and N.
 fn pkg(number: Int) -> Sample {
   files = List.filled_by(20, at => ("f{at + 1}", "{number} {at + 1}\n")).sorted()
@@ -1567,8 +1291,6 @@ test "whatever follows a row of whole deliveries, each is listed and then releas
     expect files.all(file => file.released() == file.contents) and not has_logged_a_drop()
   })
 }
-
-// ## The first start
 
 fn own_folder() -> List<Text> { addresses + ["--data", "own"] }
 
@@ -1657,8 +1379,6 @@ test "whatever a folder holds before its first start, it's refused untouched or 
       == Set.of(belongings).count(it => it is :notes | :stored | :released | :nested)
   })
 }
-
-// ## Other groups and users
 
 const stranger = 4242
 
