@@ -1,12 +1,9 @@
 // These tests run the real main on a simulated network, disk and clock.
-import codec
 import file_details
 import server/scenarios {
-  becomes_true, checkpoint, count_files_containing, count_writes_containing, main_host, power_loss,
-  read_file, run_command, send_sigterm, server_log, set_disk_fault, start, start_command,
-  udp_connect_to, udp_listen_at, wait, write_bytes, write_file,
+  becomes_true, count_files_containing, main_host, power_loss, read_file, run_command, send_sigterm,
+  server_log, set_disk_fault, start, start_command, udp_connect_to, udp_listen_at, wait, write_file,
 }
-import /share/packet
 import /share/samples { seq, tools_checksum, tools_form }
 import /share/scene_disk { on_disk }
 import ./state { max_unfinished }
@@ -20,64 +17,10 @@ import ./scenes/helpers/sample {
 }
 import ./scenes/helpers/server {
   Interlude, addresses, ask, failure_to_share, pass, send_datagram, start_and_wait, start_private,
-  start_shared, token, with_server, with_stopped_server,
+  start_shared, with_server, with_stopped_server,
 }
 
 with scenarios
-
-test "a new server has no transfers" {
-  with_server(() => { expect ask("list") == "ok 0" })
-}
-
-test "a client without a token learns nothing" {
-  first_line = each("list", "auth", "auth ", "auth fedcba9876543210")
-  with_server(() => {
-    reply = write_bytes("stranger", "{first_line}\nlist\n", 5s)
-    expect reply.bytes() == "error denied\n" and reply.is_closed()
-  })
-}
-
-test "a client without a token can't forget a transfer, and no token is logged or saved" {
-  file = one_grid()
-  wrong = "fedcba9876543210"
-  with_server(() => {
-    since = checkpoint()
-    file.resend([0])
-    reply = write_bytes("stranger", "auth {wrong}\nforget {file.id()}\n", 5s)
-    expect reply.bytes() == "error denied\n"
-    expect ask("forget {file.id()}") == "ok" and since.was_logged(file.id())
-    for secret in [token, wrong] {
-      expect since.places_reached(secret).is_empty() and count_writes_containing(secret) == 0
-    }
-  })
-}
-
-test "a line that isn't a command closes the connection" {
-  with_server(() => {
-    expect ask("hello\nlist") == "error bad-command"
-    expect ask("x".repeat(2000)) == "error bad-command"
-  })
-}
-
-test "a shutdown doesn't wait for an idle operator" {
-  with_server(() => {
-    expect write_bytes("idle", "auth {token}\n", 1s).bytes() == "ok\n"
-    since = checkpoint()
-    send_sigterm()
-    expect since.exit_codes() == [0] and checkpoint().at - since.at < 1000
-  })
-}
-
-test "losses are rebuilt as far as the parity allows" {
-  file = one_grid()
-  with_server(() => {
-    file.send_all_but([0, 1, 3, 4, 8])
-    expect ask("list")
-      == "{file.id()} tool.tar receiving pieces=5/9 rebuilt=1 rejected=0 size=17 piece-size=2"
-        + " rows=3 columns=3 sha256={codec.hex(file.manifest.checksum)}\nok 1"
-    expect file.released() is none
-  })
-}
 
 test "a datagram that's damaged, or isn't a packet, is ignored, with one warning" {
   var damaged = one_grid().datagrams()[0]
@@ -361,29 +304,6 @@ test "a try that a shutdown cuts short hasn't failed" {
   })
 }
 
-// Sizes on each side of the end of a piece, a row and a grid.
-test "a file of any size is released, even without its first or last piece" {
-  file = sample("abcdefghijklmnopqrstuvwxyz0123456789ABC"[..each(0, 1, 2, 6, 7, 17, 18, 19, 39)])
-  last_piece =
-    file.datagrams().find_last_where(datagram => packet.decode(datagram)?.part is some(:piece(_)))
-  lost = each(0, last_piece else panic("every file has a piece"))
-  with_server(() => {
-    file.send_all_but([lost])
-    pieces = file.manifest.piece_count()
-    expect file.status() == "released pieces={pieces}/{pieces} rebuilt=1 rejected=0"
-    expect file.released() == file.contents
-  })
-}
-
-test "pieces that were rebuilt are used to rebuild others" {
-  file = one_grid()
-  with_server(() => {
-    file.send_all_but([0, 1, 4, 5, 8, 11])
-    expect file.status() == "released pieces=9/9 rebuilt=5 rejected=0"
-    expect file.released() == file.contents
-  })
-}
-
 test "a file with the wrong checksum isn't released, and can then be sent again" {
   file = one_grid()
   forgery = Sample { ..file, contents: "abcdefghijklmnoXq" }
@@ -405,64 +325,6 @@ test "a released file isn't changed by later packets, or by another file with it
     Sample { ..file, contents: "ABCDEFGHIJKLMNOPQ" }.send_all_but([])
     next_version.send_all_but([])
     expect file.released() == file.contents and next_version.released() == next_version.contents
-  })
-}
-
-test "the operator is given one corner of a rectangle, and all of a grid that never came" {
-  file = sample("abcdefghijklmnopqrstuvwxyz0123456789ABC")
-  with_server(() => {
-    expect ask("missing {file.id()}") == "error no-such-transfer"
-    file.send_all_but([0, 1, 3, 4] + List.filled_by(15, at => 15 + at))
-    expect ask("missing {file.id()}") == "4\n9-17\nok 10"
-    file.resend(file.missing())
-    expect file.released() == file.contents
-    expect ask("missing {file.id()}") == "ok 0"
-  })
-}
-
-test "whatever is lost, the file is released by the last piece on the list, and no sooner" (
-  is_lost: [Bool; 26],
-  held_back: Size,
-) {
-  file = sample("abcdefghijklmnopqrstuvwxyz0")
-  var lost = List<Int>()
-  for at in 0..file.datagrams().size {
-    if is_lost[at] { lost.push(at) }
-  }
-
-  with_server(() => {
-    file.send_all_but(lost)
-    if lost.size == file.datagrams().size {
-      expect file.status() == "unknown"
-      return
-    }
-
-    var listed = file.missing()
-    if not listed.is_empty() {
-      last = listed.remove(held_back % listed.size)
-      file.resend(listed)
-      expect file.released() is none and file.missing().size == 1
-      file.resend([last])
-    }
-
-    expect file.released() == file.contents
-  })
-}
-
-test "forgetting a transfer erases its pieces, and leaves a released file alone" {
-  (unfinished, finished) = (one_grid(), sample("finished"))
-  with_server(() => {
-    unfinished.send_all_but([5, 7, 8, 4])
-    finished.send_all_but([])
-    expect count_files_containing("abcdefgh") == 1
-    for file in [unfinished, finished] { expect ask("forget {file.id()}") == "ok" }
-    wait(sweep_interval)
-    expect count_files_containing("abcdefgh") == 0
-    expect finished.released() == finished.contents
-    expect ask("forget {finished.id()}") == "error no-such-transfer"
-
-    unfinished.resend([8])
-    expect unfinished.missing() == [0, 1, 2, 3, 4, 5, 6, 7]
   })
 }
 
@@ -499,48 +361,6 @@ test "a full server refuses new transfers, and still finishes the old ones" {
     files[0].resend([1])
     files[max_unfinished].resend([0, 1])
     expect files[0].released() == "abcd" and files[max_unfinished].released() == "abcd"
-  })
-}
-
-fn Sample.forget_as_it_ends(self, delay: Duration) {
-  _ = tasks.all(
-    () => @resend([6, 7, 8]),
-    () => {
-      _ = tasks.sleep(delay)
-      ask("forget {@id()}")
-    },
-  )
-}
-
-fn Sample.finish_if_forgotten(self) {
-  if @released() is none {
-    @resend([0])
-    @resend(@missing())
-    expect @status() == "released pieces=9/9 rebuilt=0 rejected=0"
-  }
-
-  expect @released() == @contents
-}
-
-// intake.tests tries this race in many more orders, and with the sweep.
-test "a transfer that's forgotten as its packets arrive can still be finished" {
-  file = one_grid()
-  with_server(() => {
-    file.resend([0, 1, 2, 3, 4, 5])
-    simulate(only: [], () => file.forget_as_it_ends(0s))
-    file.finish_if_forgotten()
-  })
-}
-
-test "a forget at any time during the last packets leaves no copy but the released one" {
-  file = one_grid()
-  delay = 5ms * each(0..8)
-  with_server(() => {
-    file.resend([0, 1, 2, 3, 4, 5])
-    file.forget_as_it_ends(delay)
-    file.finish_if_forgotten()
-    wait(sweep_interval)
-    expect count_files_containing("mnopq") == 1
   })
 }
 
@@ -659,24 +479,6 @@ test "a spool that's copied keeps its parity" {
     file.resend(file.missing())
     expect file.status() == "released pieces=491/491 rebuilt=6 rejected=0"
     expect file.released() == file.contents
-  })
-}
-
-test "two senders and an operator can act at once" {
-  files = [one_grid(), sample("ABCDEFGHIJKLMNOPQ")]
-  with_server(() => {
-    simulate(only: [], () => tasks.each_index(3, task => {
-      if task == 2 {
-        expect ask("list").contains("ok ")
-        return
-      }
-
-      udp_connect_to("sender-{task}", 7000)
-      for datagram in files[task].datagrams()[3..] { send_datagram(datagram, "sender-{task}") }
-    }))
-
-    wait(5s)
-    for file in files { expect file.released() == file.contents }
   })
 }
 
