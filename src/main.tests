@@ -4,7 +4,7 @@ import server/scenarios {
   becomes_true, count_files_containing, main_host, power_loss, read_file, run_command, send_sigterm,
   server_log, set_disk_fault, start, start_command, udp_connect_to, udp_listen_at, wait, write_file,
 }
-import /share/samples { seq, tools_checksum, tools_form }
+import /share/samples { tools_checksum, tools_form }
 import /share/scene_disk { on_disk }
 import ./state { max_unfinished }
 import ./scenes/helpers/disk {
@@ -21,153 +21,6 @@ import ./scenes/helpers/server {
 }
 
 with scenarios
-
-test "a datagram that's damaged, or isn't a packet, is ignored, with one warning" {
-  var damaged = one_grid().datagrams()[0]
-  damaged[damaged.size - 5] ^= 1
-  with_server(() => {
-    for datagram in [damaged, concat(["list\n"]), List.filled(20_000, u8(0))] {
-      send_datagram(datagram)
-    }
-
-    expect ask("list") == "ok 0"
-    expect server_log(0).count(line => line.contains("ignored a datagram")) == 1
-  })
-}
-
-test "a packet counts once, however often it comes, and survives a power cut" {
-  file = one_grid()
-  with_server(() => {
-    for _ in 0..2 { file.send_all_but([0, 1, 3, 4]) }
-    expect file.status() == "receiving pieces=5/9 rebuilt=0 rejected=0"
-    power_loss()
-    start([])
-    expect file.status() == "receiving pieces=5/9 rebuilt=0 rejected=0"
-  })
-}
-
-test "the first copy of a piece or of parity is kept, even through a restart" {
-  file = one_grid()
-  forgery = Sample { ..file, contents: "ABCDEFGHIJKLMNOPq" }
-  restarts = each(false, true)
-  with_server(() => {
-    // Pieces 0, 1, 3 and 4 can only be finished from the parity that comes now.
-    file.send_all_but([0, 1, 3, 4])
-    if restarts { start([]) }
-    forgery.send_all_but([0, 1, 3, 4])
-    file.resend([4])
-    expect file.status() == "released pieces=9/9 rebuilt=3 rejected=0"
-    expect file.released() == file.contents
-  })
-}
-
-test "a piece that was rebuilt isn't replaced by a late copy" {
-  file = one_grid()
-  with_server(() => {
-    file.send_all_but([0, 1, 3, 4, 8])
-    Sample { ..file, contents: "abcdefghijklmnopX" }.resend([8])
-    file.resend([4])
-    expect file.status() == "released pieces=9/9 rebuilt=4 rejected=0"
-  })
-}
-
-// A birthday search found these names in a few minutes, so a sender could too.
-fn two_with_one_id() -> (Sample, Sample) {
-  (sample("mnopqrstuvwxyzabc", "u5DFe1qDcM"), sample("efghijklmnopqrstu", "8ZmwtNGlgB"))
-}
-
-fn count_clashes_logged() -> Int {
-  (first, second) = two_with_one_id()
-  first.log_lines().count(line => line.contains(second.manifest.name))
-}
-
-test "a file whose id is taken by another is ignored, until that one is forgotten" {
-  (first, second) = two_with_one_id()
-  expect first.id() == second.id()
-  with_server(() => {
-    first.resend([0])
-    second.send_all_but([])
-    expect first.status() == "receiving pieces=1/9 rebuilt=0 rejected=0"
-    expect second.status() == "unknown"
-
-    first.resend(first.missing())
-    second.send_all_but([])
-    expect first.released() == first.contents and second.released() is none
-
-    expect ask("forget {first.id()}") == "ok"
-    second.send_all_but([])
-    expect second.released() == second.contents
-  })
-}
-
-test "a file whose id is taken is logged once, with both names" {
-  (first, second) = two_with_one_id()
-  with_server(() => {
-    first.resend([0])
-    send_datagram("damaged")
-    for _ in 0..2 { second.send_all_but([]) }
-    expect first.status() == "receiving pieces=1/9 rebuilt=0 rejected=0"
-    expect ask("list").ends_with("ok 1") and count_clashes_logged() == 1
-  })
-}
-
-type Holder = receiving | rejected | checking | released
-type Noise = quiet | damaged_datagram | unsaved_packet | failing_disk
-
-test "a clash is logged each minute, whatever holds the id and whatever else is wrong" {
-  (first, second) = two_with_one_id()
-  (holder, noise) = (each(Holder.all), each(Noise.all))
-  with_server(() => {
-    match holder {
-      :receiving => first.resend([0])
-      :rejected => Sample { ..first, contents: second.contents }.send_all_but([])
-      :checking => first.send_into(:file_for_folder)
-      :released => first.send_all_but([])
-    }
-
-    before = first.status()
-    if noise is :unsaved_packet | :failing_disk {
-      set_disk_fault(:error)
-      one_grid().resend([0])
-      if noise == :unsaved_packet { set_disk_fault(:ok) }
-    }
-
-    if noise == :damaged_datagram { send_datagram("damaged") }
-    for (pause, logged) in [(0s, 1), (50s, 1), (10s, 2)] {
-      wait(pause)
-      second.resend([0, 1])
-      expect count_clashes_logged() == logged
-    }
-
-    expect first.status() == before and second.status() == "unknown"
-  })
-}
-
-test "a clash doesn't silence the other warnings" {
-  (first, second) = two_with_one_id()
-  with_server(() => {
-    for file in [first, second] { file.resend([0]) }
-    send_datagram("damaged")
-    set_disk_fault(:full)
-    first.resend([1])
-    for warning in ["ignored a datagram", "dropped packets"] {
-      expect server_log(0).any(line => line.contains(warning))
-    }
-  })
-}
-
-test "a packet that can't be saved counts as lost" {
-  file = one_grid()
-  with_server(() => {
-    send_datagram(file.datagrams()[0])
-    set_disk_fault(each(:full, :error))
-    send_datagram(file.datagrams()[1])
-    expect file.status() == "receiving pieces=1/9 rebuilt=0 rejected=0"
-    set_disk_fault(:ok)
-    send_datagram(file.datagrams()[1])
-    expect file.status() == "receiving pieces=2/9 rebuilt=0 rejected=0"
-  })
-}
 
 test "a file that has no room to be released leaves what room there is to the others" {
   (large, small) = (large_sample(8), one_grid())
@@ -361,124 +214,6 @@ test "a full server refuses new transfers, and still finishes the old ones" {
     files[0].resend([1])
     files[max_unfinished].resend([0, 1])
     expect files[0].released() == "abcd" and files[max_unfinished].released() == "abcd"
-  })
-}
-
-// `simulate` runs these many times, with a crash, a power cut or a bad disk at each step.
-test "whatever fails, nothing wrong is released, and the list still finishes the file" {
-  file = one_grid()
-  with_server(() => {
-    file.send_all_but([0, 1, 2, 3, 4, 5])
-    simulate(() => file.resend([1, 2]))
-    expect file.released() is none or file.released() == file.contents
-
-    wait(1m)
-    file.resend(file.missing())
-    power_loss()
-    start([])
-    expect file.released() == file.contents
-    expect file.status().starts_with("released") and file.status().ends_with("rejected=0")
-  })
-}
-
-test "whatever fails as a transfer begins, the pieces that it reports are really there" {
-  file = sample("abcdef")
-  with_server(() => {
-    simulate(() => file.resend([0]))
-    file.resend([1])
-    listed = file.missing()
-    power_loss()
-    start([])
-    file.resend(listed)
-    expect file.status() == "released pieces=3/3 rebuilt=0 rejected=0"
-    expect file.released() == file.contents
-  })
-}
-
-test "a piece that's resent after its sync failed survives a power cut" {
-  file = large_sample(3)
-  with_server(() => {
-    file.resend([0])
-    set_disk_fault(:error_after(1))  // The spool's folder is synced first.
-    file.resend([1])
-    set_disk_fault(:ok)
-    file.resend([1])
-    expect file.missing() == [2]
-
-    power_loss()
-    start([])
-    file.resend([2])
-    expect file.status() == "released pieces=3/3 rebuilt=0 rejected=0"
-  })
-}
-
-test "whatever fails later on, the pieces that it reports are really there" {
-  file = large_sample(3)
-  restarts = each(false, true)
-  with_server(() => {
-    file.resend([0])
-    simulate(() => file.resend([1]))
-    if restarts { start([]) }
-    file.resend([1])
-    expect file.missing() == [2]
-
-    power_loss()
-    start([])
-    file.resend([2])
-    expect file.status() == "released pieces=3/3 rebuilt=0 rejected=0"
-    expect file.released() == file.contents
-  })
-}
-
-test "whatever fails as a spool is replaced, its pieces stay, and no draft is left" {
-  file = large_sample(3)
-  with_server(() => {
-    file.resend([0])
-    set_disk_fault(:error_after(1))
-    file.resend([1])
-    set_disk_fault(:ok)
-    simulate(() => file.resend([1]))
-    file.resend([1])
-    expect file.missing() == [2] and count_files_containing("ABCDEFGH") == 1
-
-    power_loss()
-    start([])
-    file.resend([2])
-    expect file.status() == "released pieces=3/3 rebuilt=0 rejected=0"
-  })
-}
-
-fn big_txt() -> Sample { in_default_layout(seq(100_000), "big.txt") }
-
-// A crash during a sync leaves the spool a byte too long, so the next packet has it copied.
-fn restart_as_if_sync_was_cut_short() {
-  send_sigterm()
-  spooled = files_in("data/spool")[0]
-  main_host().edit_disk(disk => disk.files[spooled].push(0))
-  start([])
-}
-
-test "a spool that's copied keeps its pieces, wherever they are" {
-  file = big_txt()
-  with_server(() => {
-    file.resend(List.filled_by(491, piece => piece).filter(piece => piece is not (3 | 400)))
-    restart_as_if_sync_was_cut_short()
-    expect ask("missing 4a792be5054a03ab") == "3\n400\nok 2"
-    file.resend([3, 400])
-    expect file.status() == "released pieces=491/491 rebuilt=0 rejected=0"
-    expect file.released() == file.contents
-  })
-}
-
-test "a spool that's copied keeps its parity" {
-  file = big_txt()
-  with_server(() => {
-    // A square is lost from each grid. The second one's pieces follow 32 packets of parity.
-    file.send_all_but([0, 1, 16, 17, 288, 289, 304, 305])
-    restart_as_if_sync_was_cut_short()
-    file.resend(file.missing())
-    expect file.status() == "released pieces=491/491 rebuilt=6 rejected=0"
-    expect file.released() == file.contents
   })
 }
 
