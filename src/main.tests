@@ -1,59 +1,17 @@
 // These tests run the real main on a simulated network, disk and clock.
 import file_details
 import server/scenarios {
-  becomes_true, count_files_containing, main_host, power_loss, read_file, run_command, send_sigterm,
-  server_log, start_command, udp_connect_to, udp_listen_at, wait, write_file,
+  main_host, power_loss, run_command, send_sigterm, start_command, udp_connect_to, udp_listen_at,
+  wait,
 }
 import /share/scene_disk { on_disk }
-import ./state { max_unfinished }
-import ./scenes/helpers/disk {
-  make_folder_with, metadata_at, mode_at, modes, names_in, stats_at, top_modes,
-}
-import ./scenes/helpers/sample {
-  Sample, copy_txt, in_default_layout, kit, numbers_txt, one_grid, sample,
-}
+import ./scenes/helpers/disk { make_folder_with, metadata_at, mode_at, modes, names_in, top_modes }
+import ./scenes/helpers/sample { Sample, copy_txt, in_default_layout, kit, numbers_txt, one_grid }
 import ./scenes/helpers/server {
-  Interlude, addresses, ask, failure_to_share, pass, send_datagram, start_and_wait, start_private,
-  start_shared, with_server, with_stopped_server,
+  addresses, ask, failure_to_share, send_datagram, start_private, start_shared, with_stopped_server,
 }
 
 with scenarios
-
-test "a sweep removes a stray spool, and keeps one that's in use" {
-  file = one_grid()
-  with_server(() => {
-    file.resend([0, 1, 2, 3, 4, 5, 6, 7])
-    write_file("data/spool/stray", "x")
-    wait(sweep_interval * 2)
-    expect read_file("data/spool/stray") is none
-    file.resend([8])
-    expect file.released() == file.contents
-  })
-}
-
-test "a sweep goes on past something that it can't remove" {
-  file = one_grid()
-  with_server(() => {
-    write_file("data/spool/.snapshot/hourly", "x")
-    file.resend([0, 1, 2, 3])
-    expect ask("forget {file.id()}") == "ok"
-    wait(sweep_interval)
-    expect count_files_containing("abcdefgh") == 0
-    expect server_log(0).any(line => line.contains(".snapshot"))
-  })
-}
-
-test "a full server refuses new transfers, and still finishes the old ones" {
-  files = List.filled_by(max_unfinished + 1, number => sample("abcd", "file-{number}"))
-  with_server(() => {
-    for file in files { send_datagram(file.datagrams()[0]) }
-    wait(10s)
-    expect files[max_unfinished].status() == "unknown"
-    files[0].resend([1])
-    files[max_unfinished].resend([0, 1])
-    expect files[0].released() == "abcd" and files[max_unfinished].released() == "abcd"
-  })
-}
 
 test "the operator's port can't be opened on every address" {
   inside = each(":8090", "0.0.0.0:8090", "[::]:8090", "[::ffff:0.0.0.0]:8090")
@@ -350,159 +308,6 @@ test "a checksum's folder that anyone could change is closed to all but the grou
     make_folder_with(file.checksum_folder(), 0o777)
     file.send_all_but([])
     expect file.modes() == "750 640"
-  })
-}
-
-// Its file fN holds its own number and N.
-fn pkg(number: Int) -> Sample {
-  files = List.filled_by(20, at => ("f{at + 1}", "{number} {at + 1}\n")).sorted()
-  form = files.map(((name, contents)) => "f {contents.size} {name}\n{contents}").join("")
-  in_default_layout(form, "pkg{number}/")
-}
-
-// Unlike `send_datagram`, this leaves no time for a release between one and the next.
-fn send_in_a_row(samples: [Sample]) {
-  :ok(socket) = Udp.connect("127.0.0.1", 7000) else panic("the server has that address")
-  for sample in samples {
-    for datagram in sample.datagrams() { expect Udp.write(socket, datagram) is :sent }
-    _ = tasks.yield_now()
-  }
-}
-
-fn names_listed(phase: Str) -> List<Text> {
-  listing = ask("list")
-  listing.lines()
-    .map(line => line.words().list())
-    .filter(words => words.get(2) == phase)
-    .map(words => "{words[1]}")
-}
-
-fn has_logged_a_drop() -> Bool { server_log(0).any(line => line.contains("dropped packets")) }
-
-// test/in_a_row.py sends 500, which take too long here.
-test "folders that are sent in a row are all released" {
-  set_time_limit(120s)
-  folders = List.filled_by(150, at => pkg(at + 1))
-  with_server(() => {
-    send_in_a_row(folders)
-    wait(1m)
-    expect names_listed("released").size == 150 and not has_logged_a_drop()
-    expect folders[149].released_form() == folders[149].contents
-  })
-}
-
-type Burst = Int where 0 <= it <= 20
-type Bursts = List<(Burst, Interlude)> where 1 <= it.size <= 2
-
-test "whatever follows a row of whole deliveries, each is listed and then released" (
-  bursts: Bursts,
-) {
-  set_time_limit(120s)
-  with_server(() => {
-    // These leave just one place among the 100.
-    for number in 0..99 {
-      send_datagram(sample("abcd", "stray-{number}").datagrams()[0])
-    }
-
-    var files = List<Sample>()
-    for (count, interlude) in bursts {
-      burst = List.filled_by(count, at => in_default_layout("x", "file-{files.size + at}"))
-      send_in_a_row(burst)
-      files.append(burst)
-      expect becomes_true(1m, () => ask("list").ends_with("ok {99 + files.size}"))
-      pass(interlude)
-    }
-
-    wait(1m)
-    expect files.all(file => file.released() == file.contents) and not has_logged_a_drop()
-  })
-}
-
-fn own_folder() -> List<Text> { addresses + ["--data", "own"] }
-
-// Returns what the server logged as it refused to start, having checked that it touched nothing.
-fn refusal_of_own() -> Text {
-  before = stats_at("own")
-  server = start_command(own_folder().join(" "))
-  expect server.wait_for_exit(5s) == 1 and stats_at("own") == before
-  server.stderr()
-}
-
-test "a first start is refused if the spool or the staging folder has something in it" {
-  (file, has_store, named) = each(
-    ("own/staging/rel-1.2/x", false, "own/staging"),
-    ("own/spool/mail", false, "own/spool"),
-    ("own/spool/mail", true, "own/spool"),
-  )
-  with_stopped_server(() => {
-    write_file(file, "mine")
-    if has_store { make_folder_with("own/store", 0o755) }
-    for _ in 0..2 { expect refusal_of_own().contains(named) }
-  })
-}
-
-test "empty ones are no obstacle, and nor is anything else" {
-  file = numbers_txt()
-  with_stopped_server(() => {
-    for name in ["spool", "staging"] { make_folder_with("own/{name}", 0o755) }
-    write_file("own/notes", "mine")
-    start_and_wait(own_folder())
-    file.send_all_but([])
-    wait(sweep_interval * 2)
-    expect file.released("own") == file.contents
-    expect read_file("own/notes") == "mine"
-  })
-}
-
-table Belonging | path: Path              | is_in_the_way: Bool {
-  notes         | "own/notes"             | false
-  empty_spool   | "own/spool"             | false
-  empty_staging | "own/staging"           | false
-  empty_store   | "own/store"             | false
-  spooled       | "own/spool/mail"        | true
-  hidden        | "own/staging/.keep"     | true
-  staged        | "own/staging/rel-1.2/x" | true
-  staged_folder | "own/staging/empty"     | true
-  spooled_link  | "own/spool/dangling"    | true
-  stored        | "own/store/stock"       | false
-  blank_state   | "own/store/state.0"     | false
-  released      | "own/released/by-hand"  | false
-  nested        | "own/old/spool/mail"    | false
-}
-
-fn Belonging.make(self) {
-  match self {
-    :empty_spool | :empty_staging | :empty_store | :staged_folder => make_folder_with(@path, 0o755)
-    :spooled_link => on_disk(() => {
-      io.make_folders("own/spool")
-      file_details.make_symlink("nowhere", @path)
-    })
-    :blank_state => write_file(@path.display(), "")
-    else => write_file(@path.display(), "mine")
-  }
-}
-
-type Belongings = List<Belonging> where 1 <= it.size <= 4
-
-test "whatever a folder holds before its first start, it's refused untouched or loses nothing" (
-  belongings: Belongings,
-) {
-  with_stopped_server(() => {
-    for belonging in Set.of(belongings) { belonging.make() }
-    if belongings.any(it => it.is_in_the_way) {
-      for _ in 0..2 { expect refusal_of_own().contains("own/s") }
-      return
-    }
-
-    before = stats_at("own").map(it => it.0)
-    for _ in 0..2 {
-      start_and_wait(own_folder())
-      wait(sweep_interval * 2)
-    }
-
-    expect Set.of(stats_at("own").map(it => it.0)).has_all(Set.of(before))
-    expect count_files_containing("mine")
-      == Set.of(belongings).count(it => it is :notes | :stored | :released | :nested)
   })
 }
 

@@ -1,0 +1,129 @@
+// What the sweep removes, and the first start's check that none of that is someone else's.
+import file_details
+import io
+import server/scenarios {
+  count_files_containing, read_file, server_log, start_command, wait, write_file,
+}
+import /share/scene_disk { on_disk }
+import /src/main { sweep_interval }
+import ./helpers/disk { make_folder_with, stats_at }
+import ./helpers/sample { numbers_txt, one_grid }
+import ./helpers/server { addresses, ask, start_and_wait, with_server, with_stopped_server }
+
+with scenarios
+
+fn own_folder() -> List<Text> { addresses + ["--data", "own"] }
+
+// Returns what the server logged as it refused to start, having checked that it touched nothing.
+fn refusal_of_own() -> Text {
+  before = stats_at("own")
+  server = start_command(own_folder().join(" "))
+  expect server.wait_for_exit(5s) == 1 and stats_at("own") == before
+  server.stderr()
+}
+
+table Belonging | path: Path              | is_in_the_way: Bool {
+  notes         | "own/notes"             | false
+  empty_spool   | "own/spool"             | false
+  empty_staging | "own/staging"           | false
+  empty_store   | "own/store"             | false
+  spooled       | "own/spool/mail"        | true
+  hidden        | "own/staging/.keep"     | true
+  staged        | "own/staging/rel-1.2/x" | true
+  staged_folder | "own/staging/empty"     | true
+  spooled_link  | "own/spool/dangling"    | true
+  stored        | "own/store/stock"       | false
+  blank_state   | "own/store/state.0"     | false
+  released      | "own/released/by-hand"  | false
+  nested        | "own/old/spool/mail"    | false
+}
+
+fn Belonging.make(self) {
+  match self {
+    :empty_spool | :empty_staging | :empty_store | :staged_folder => make_folder_with(@path, 0o755)
+    :spooled_link => on_disk(() => {
+      io.make_folders("own/spool")
+      file_details.make_symlink("nowhere", @path)
+    })
+    :blank_state => write_file(@path.display(), "")
+    else => write_file(@path.display(), "mine")
+  }
+}
+
+type Belongings = List<Belonging> where 1 <= it.size <= 4
+
+// ## Sweeping
+
+test "a sweep removes a stray spool, and keeps one that's in use" {
+  file = one_grid()
+  with_server(() => {
+    file.resend([0, 1, 2, 3, 4, 5, 6, 7])
+    write_file("data/spool/stray", "x")
+    wait(sweep_interval * 2)
+    expect read_file("data/spool/stray") is none
+    file.resend([8])
+    expect file.released() == file.contents
+  })
+}
+
+test "a sweep goes on past something that it can't remove" {
+  file = one_grid()
+  with_server(() => {
+    write_file("data/spool/.snapshot/hourly", "x")
+    file.resend([0, 1, 2, 3])
+    expect ask("forget {file.id()}") == "ok"
+    wait(sweep_interval)
+    expect count_files_containing("abcdefgh") == 0
+    expect server_log(0).any(line => line.contains(".snapshot"))
+  })
+}
+
+// ## The first start
+
+test "a first start is refused if the spool or the staging folder has something in it" {
+  (file, has_store, named) = each(
+    ("own/staging/rel-1.2/x", false, "own/staging"),
+    ("own/spool/mail", false, "own/spool"),
+    ("own/spool/mail", true, "own/spool"),
+  )
+  with_stopped_server(() => {
+    write_file(file, "mine")
+    if has_store { make_folder_with("own/store", 0o755) }
+    for _ in 0..2 { expect refusal_of_own().contains(named) }
+  })
+}
+
+test "empty ones are no obstacle, and nor is anything else" {
+  file = numbers_txt()
+  with_stopped_server(() => {
+    for name in ["spool", "staging"] { make_folder_with("own/{name}", 0o755) }
+    write_file("own/notes", "mine")
+    start_and_wait(own_folder())
+    file.send_all_but([])
+    wait(sweep_interval * 2)
+    expect file.released("own") == file.contents
+    expect read_file("own/notes") == "mine"
+  })
+}
+
+test "whatever a folder holds before its first start, it's refused untouched or loses nothing" (
+  belongings: Belongings,
+) {
+  with_stopped_server(() => {
+    for belonging in Set.of(belongings) { belonging.make() }
+    if belongings.any(it => it.is_in_the_way) {
+      for _ in 0..2 { expect refusal_of_own().contains("own/s") }
+      return
+    }
+
+    before = stats_at("own").map(it => it.0)
+    for _ in 0..2 {
+      start_and_wait(own_folder())
+      wait(sweep_interval * 2)
+    }
+
+    expect Set.of(stats_at("own").map(it => it.0)).has_all(Set.of(before))
+    expect count_files_containing("mine")
+      == Set.of(belongings).count(it => it is :notes | :stored | :released | :nested)
+  })
+}
