@@ -1,6 +1,10 @@
-// These tests run the real main on a simulated network, disk and clock.
+// The server's settings. These tests are scenes, which run the real main on a simulated network,
+// disk and clock. The other scenes are in scenes/, with a file for each subject. A helper that one
+// subject needs is at the top of its file, and those that several share are in scenes/helpers/.
 import server/scenarios { run_command, start_command, udp_listen_at, wait }
-import ./scenes/helpers/server { with_stopped_server }
+import ./scenes/helpers/disk { names_in }
+import ./scenes/helpers/sample { numbers_txt }
+import ./scenes/helpers/server { addresses, start_and_wait, with_stopped_server }
 
 with scenarios
 
@@ -27,5 +31,14 @@ test "the operator's port can be opened on one address, or on localhost" {
     wait(5s)
     server.signal(:term)
     expect server.wait_for_exit(5s) == 0 and server.stdout().starts_with("listening on")
+  })
+}
+
+test "an option that's given twice has its last value" {
+  file = numbers_txt()
+  with_stopped_server(() => {
+    start_and_wait(addresses + ["--data", "a", "--data", "b"])
+    file.send_all_but([])
+    expect file.released("b") == file.contents and not names_in(".").has("a")
   })
 }

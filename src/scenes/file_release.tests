@@ -1,10 +1,11 @@
 // Releasing a file, and what follows a try that fails.
 import server/scenarios {
-  becomes_true, main_host, power_loss, send_sigterm, set_disk_fault, start, wait, write_file,
+  becomes_true, main_host, power_loss, remove_file, send_sigterm, set_disk_fault, start, wait,
+  write_file,
 }
 import /src/main { sweep_interval }
 import ./helpers/disk { files_in }
-import ./helpers/sample { Obstacle, Sample, large_sample, numbers_txt, one_grid, sample }
+import ./helpers/sample { Obstacle, Sample, laid_out, large_sample, numbers_txt, one_grid, sample }
 import ./helpers/server { Interlude, ask, pass, send_datagram, with_server }
 
 with scenarios
@@ -41,6 +42,8 @@ test "a file with the wrong checksum isn't released, and can then be sent again"
   })
 }
 
+// ## The file's place
+
 test "a released file isn't changed by later packets, or by another file with its name" {
   (file, next_version) = (one_grid(), sample("version two"))
   with_server(() => {
@@ -48,6 +51,23 @@ test "a released file isn't changed by later packets, or by another file with it
     Sample { ..file, contents: "ABCDEFGHIJKLMNOPQ" }.send_all_but([])
     next_version.send_all_but([])
     expect file.released() == file.contents and next_version.released() == next_version.contents
+  })
+}
+
+test "a released file that's removed comes back only as another transfer" {
+  file = numbers_txt()
+  relaid = laid_out(file.contents, "numbers.txt", 1200, 8, 16)
+  with_server(() => {
+    file.send_all_but([])
+    remove_file(file.place().display())
+    file.send_all_but([])
+    expect file.status().starts_with("released") and file.released() is none
+
+    relaid.send_all_but([])
+    expect file.released() == file.contents
+    for id in ["89507a20b27d04fb", "1ce817175572d9e3"] {
+      expect ask("list").contains("{id} numbers.txt released")
+    }
   })
 }
 

@@ -66,6 +66,16 @@ test "a line that isn't a command closes the connection" {
   })
 }
 
+test "a command may end with a carriage return, and a reply never does" {
+  commands = ["auth {token}", "missing 00", "forget 00", "list", "missing", "list"]
+  with_server(() => {
+    reply = write_bytes("operator", commands.map(command => "{command}\r\n").join(""), 5s)
+    expect reply.bytes()
+      == "ok\nerror no-such-transfer\nerror no-such-transfer\nok 0\nerror bad-command\n"
+    expect reply.is_closed()
+  })
+}
+
 test "a shutdown doesn't wait for an idle operator" {
   with_server(() => {
     expect write_bytes("idle", "auth {token}\n", 1s).bytes() == "ok\n"

@@ -1,9 +1,10 @@
 // Rebuilding lost pieces from parity, and the list of those that have to be resent.
 import codec
 import server/scenarios
+import /share/cutting
 import /share/packet
-import ./helpers/sample { one_grid, sample }
-import ./helpers/server { ask, with_server }
+import ./helpers/sample { laid_out, one_grid, sample }
+import ./helpers/server { ask, send_datagram, with_server }
 
 with scenarios
 
@@ -50,6 +51,15 @@ test "the operator is given one corner of a rectangle, and all of a grid that ne
     file.resend(file.missing())
     expect file.released() == file.contents
     expect ask("missing {file.id()}") == "ok 0"
+  })
+}
+
+test "a file of the most grids has a line for each that needs a piece" {
+  zeros = laid_out("\0".repeat(16_384), "zeros", 1, 1, 1)
+  with_server(() => {
+    send_datagram(cutting.grid_packets(zeros.manifest, 16_383, [0])[0].encode())
+    expect ask("missing 82804ccd09635657")
+      == List.filled_by(16_383, piece => "{piece}\n").join("") + "ok 16383"
   })
 }
 

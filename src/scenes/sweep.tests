@@ -2,13 +2,16 @@
 import file_details
 import io
 import server/scenarios {
-  count_files_containing, read_file, server_log, start_command, wait, write_file,
+  count_files_containing, read_file, run_command, send_sigterm, server_log, start_command, wait,
+  write_file,
 }
 import /share/scene_disk { on_disk }
 import /src/main { sweep_interval }
-import ./helpers/disk { make_folder_with, stats_at }
-import ./helpers/sample { numbers_txt, one_grid }
-import ./helpers/server { addresses, ask, start_and_wait, with_server, with_stopped_server }
+import ./helpers/disk { files_in, make_folder_with, stats_at }
+import ./helpers/sample { copy_txt, numbers_txt, one_grid }
+import ./helpers/server {
+  addresses, ask, start_and_wait, start_private, with_server, with_stopped_server,
+}
 
 with scenarios
 
@@ -78,6 +81,47 @@ test "a sweep goes on past something that it can't remove" {
   })
 }
 
+test "a sweep logs the last spool that it can't remove, and every staged copy" {
+  with_server(() => {
+    for name in ["a", "b"] {
+      write_file("data/spool/{name}/x", "x")
+      write_file("data/staging/{name}/x", "x")
+      make_folder_with("data/staging/{name}", 0o500)
+    }
+
+    wait(sweep_interval)
+    expect server_log(0).filter(line => line.contains("couldn't remove")) is [spool, first, second]
+      and spool.starts_with(`couldn't remove old spools: "data/spool/b"`)
+      and first.starts_with(`couldn't remove a staged copy: "data/staging/a`)
+      and second.starts_with(`couldn't remove a staged copy: "data/staging/b`)
+  })
+}
+
+test "a sweep logs a folder that it can't list, and still clears the other" {
+  (gone, other, warning) = each(
+    ("spool", "staging", "couldn't remove old spools: "),
+    ("staging", "spool", "couldn't remove old staged copies: "),
+  )
+  with_server(() => {
+    on_disk(() => io.remove("data/{gone}"))
+    write_file("data/{other}/stray", "x")
+    wait(sweep_interval)
+    expect server_log(0).filter(line => line.contains("couldn't remove")) is [line]
+      and line.starts_with(warning)
+    expect files_in("data/{other}").is_empty()
+  })
+}
+
+test "a sweep keeps the draft of a spool that's in use, but no staged copy by that name" {
+  with_server(() => {
+    one_grid().resend([0])
+    draft = "{files_in("data/spool")[0]}.new"
+    for path in [draft, draft.replace("spool", "staging")] { write_file(path, "x") }
+    wait(sweep_interval)
+    expect read_file(draft) == "x" and files_in("data/staging").is_empty()
+  })
+}
+
 // ## The first start
 
 test "a first start is refused if the spool or the staging folder has something in it" {
@@ -103,6 +147,32 @@ test "empty ones are no obstacle, and nor is anything else" {
     wait(sweep_interval * 2)
     expect file.released("own") == file.contents
     expect read_file("own/notes") == "mine"
+  })
+}
+
+test "a release replaces a file from before the first start, but only at its own place" {
+  file = numbers_txt()
+  with_stopped_server(() => {
+    for earlier in [file, copy_txt()] { write_file(earlier.place().display(), "mine\n") }
+    start_private()
+    file.send_all_but([])
+    expect file.released() == file.contents and copy_txt().released() == "mine\n"
+  })
+}
+
+test "a data folder whose store is lost or damaged is refused, and keeps its spool" {
+  file = numbers_txt()
+  with_stopped_server(() => {
+    start_and_wait(own_folder())
+    file.resend([0])
+    expect file.status().starts_with("receiving pieces=1/20")
+    send_sigterm()
+    on_disk(() => io.remove_tree("own/store"))
+    expect refusal_of_own().contains("own/spool")
+
+    write_file("own/store/state.0", "mine\n")
+    expect run_command(own_folder().join(" ")).exit_code == 4
+    expect read_file("own/store/state.0") == "mine\n" and files_in("own/spool").size == 1
   })
 }
 

@@ -98,6 +98,18 @@ test "nothing is sent for a missing file, a bad name or a bad list" {
   })
 }
 
+test "a file may have 16,384 grids, and no more" {
+  zeros = List.filled(16_385, u8(0))
+  layout = "{to_server} --piece-size 1 --rows 1 --columns 1"
+  with_disk([("over/zeros", zeros), ("zeros", zeros[1..])], () => {
+    result = run_command("over/zeros {layout}")
+    expect result.exit_code == 1 and result.stderr.contains("needs larger pieces or grids")
+    expect packets_arrived().is_empty()
+    expect run_command("zeros {layout} --only 16383").stdout == "82804ccd09635657 1 packets\n"
+    expect pieces_arrived() == [16_383]
+  })
+}
+
 // ## Lists and ids
 
 test "a list can come from a file" {
