@@ -5,65 +5,30 @@ The test runner sets PROGRAM, BIN and PORT. For the most bytes, see slow/largest
 """
 import hashlib
 import os
-import socket
 import stat
-import subprocess
 import time
 
-INSIDE = ("127.0.0.1", int(os.environ["PORT"]))
-OUTSIDE = "127.0.0.1:%d" % (INSIDE[1] + 1)
-TOKEN = "0123456789abcdef"
+from harness import Programs, shut_down, write
 
-
-def start(*options):
-    server = subprocess.Popen(
-        [os.environ["PROGRAM"], "--outside", OUTSIDE, "--inside", "%s:%d" % INSIDE, *options],
-        env={**os.environ, "TOKENS": "ann:" + TOKEN},
-        stdout=subprocess.PIPE,
-    )
-    assert server.stdout.readline().startswith(b"listening")
-    return server
-
-
-def ask(command):
-    """Returns the lines of the reply, without the last."""
-    with socket.create_connection(INSIDE, timeout=120) as connection:
-        connection.sendall(f"auth {TOKEN}\n{command}\n".encode())
-        replies = connection.makefile()
-        assert replies.readline() == "ok\n"
-        lines = []
-        while not (line := replies.readline()).startswith("ok"):
-            assert line and not line.startswith("error"), line
-            lines.append(line.strip())
-        return lines
+programs = Programs.from_test_runner()
+SLOWLY = ["--rate", "20"]
 
 
 def phase(name):
-    return next((line.split()[2] for line in ask("list") if line.split()[1] == name + "/"), None)
-
-
-def wait_until(condition):
-    deadline = time.monotonic() + 120
-    while not condition():
-        assert time.monotonic() < deadline, ask("list")
-        time.sleep(0.02)
-
-
-def send(name, *options):
-    command = [os.environ["BIN"] + "/send", name, "--to", OUTSIDE, "--rate", "20", *options]
-    return subprocess.run(command, capture_output=True, text=True, timeout=120)
+    return next((line.split()[2] for line in programs.transfers() if line.split()[1] == name + "/"), None)
 
 
 def deliver(name):
     """A busy machine may drop some packets, so this resends until they've all come."""
-    printed = send(name).stdout
+    printed = programs.send(name, *SLOWLY)
+    transfer_id = printed.split()[0]
     for _ in range(20):
         time.sleep(0.2)
         if phase(name) in ("checking", "released"):
             return printed
-        lines = phase(name) and ask("missing " + printed.split()[0])
-        send(name, "--id", printed.split()[0], *(["--only", " ".join(lines)] if lines else []))
-    raise AssertionError(ask("list"))
+        lines = phase(name) and programs.missing(transfer_id)
+        programs.send(name, *SLOWLY, "--id", transfer_id, *(["--only", " ".join(lines)] if lines else []))
+    raise AssertionError(programs.transfers())
 
 
 def packed(top, modes=None):
@@ -96,14 +61,7 @@ def is_released(name, form, runnable=0o700, plain=0o600):
     return True
 
 
-def write(path, contents, mode=0o644):
-    with open(path, "wb") as file:
-        file.write(contents)
-    os.chmod(path, mode)
-
-
-server = start()
-try:
+with programs.serving():
     os.mkdir("odd")
     for name in [" ", "-rf", "...", "a\\b", "con", "\u00e9", "e\u0301", "\U0010feff", "n" * 255]:
         write(b"odd/" + name.encode(), name.encode(), 0o4755)
@@ -111,7 +69,7 @@ try:
         os.mkdir("odd/" + name)
     write("odd/" + "a/" * 511 + "zz", b"the longest path")
     deliver("odd")
-    wait_until(lambda: phase("odd") == "released")
+    programs.wait_until(lambda: phase("odd") == "released")
     assert is_released("odd", packed("odd"))
 
     # The server is killed while it unpacks the most entries that a folder can have.
@@ -121,35 +79,30 @@ try:
             write(f"many/{folder}/{file}", f"{folder}/{file}\n".encode())
     form = packed("many")
     assert deliver("many") == "06a2fe708ac22a11 1653 packets\n"
-    wait_until(lambda: os.listdir("data/staging") or phase("many") == "released")
-    server.kill()
-    server.wait()
-    is_released("many", form)
+    programs.wait_until(lambda: os.listdir("data/staging") or phase("many") == "released")
 
-    server = start()
-    wait_until(lambda: phase("many") == "released")
+is_released("many", form)  # It may be absent, but never there in part.
+
+with programs.serving() as server:
+    programs.wait_until(lambda: phase("many") == "released")
     assert is_released("many", form)
-    wait_until(lambda: os.listdir("data/staging") == os.listdir("data/spool") == [])
+    programs.wait_until(lambda: os.listdir("data/staging") == os.listdir("data/spool") == [])
 
     write("many/one-more", b"")
-    refused = send("many")
+    refused = programs.try_send("many")
     assert refused.returncode == 1 and "more than 100000 entries" in refused.stderr, refused
 
     # Its one file isn't too large, but its packed form is.
     os.mkdir("vast")
     write("vast/a", b"")
     os.truncate("vast/a", 4 << 30)
-    refused = send("vast")
+    refused = programs.try_send("vast")
     assert refused.returncode == 1 and "over 4 GiB" in refused.stderr, refused
-    assert len(ask("list")) == 2
+    assert len(programs.transfers()) == 2
+    shut_down(server)
 
-    server.terminate()
-    assert server.wait(10) == 0
-
-    server = start("--group-read")
+with programs.serving("--group-read"):
     os.rename("odd", "shared")
     deliver("shared")
-    wait_until(lambda: phase("shared") == "released")
+    programs.wait_until(lambda: phase("shared") == "released")
     assert is_released("shared", packed("shared"), 0o750, 0o640)
-finally:
-    server.kill()

@@ -8,31 +8,24 @@ import glob
 import os
 import stat
 import struct
-import subprocess
 import time
 
-PORT = int(os.environ["PORT"])
-OUTSIDE = "127.0.0.1:%d" % (PORT + 1)
-SERVER = [os.environ["PROGRAM"], "--outside", OUTSIDE, "--inside", "127.0.0.1:%d" % PORT]
-ENV = {**os.environ, "TOKENS": "ann:0123456789abcdef"}
+from harness import NUMBERS, Programs, shut_down, write
+
+programs = Programs.from_test_runner()
 SENT = ["numbers.txt", "kit", "none"]
 FOLDERS = ["kit", "kit/bin", "kit/empty", "none"]
 
 
 def release_all(data, *options, umask=0o022):
-    command = [*SERVER, "--data", data, *options]
-    with subprocess.Popen(command, env=ENV, stdout=subprocess.PIPE, umask=umask) as server:
-        try:
-            assert server.stdout.readline().startswith(b"listening")
-            deadline = time.monotonic() + 60
-            for name in SENT:
-                while not glob.glob(f"{data}/released/*/{name}"):
-                    assert time.monotonic() < deadline, name
-                    subprocess.run([os.environ["BIN"] + "/send", name, "--to", OUTSIDE], check=True)
-                    time.sleep(0.2)
-        finally:
-            server.terminate()
-    assert server.returncode == 0
+    with programs.serving("--data", data, *options, umask=umask) as server:
+        deadline = time.monotonic() + 60
+        for name in SENT:
+            while not glob.glob(f"{data}/released/*/{name}"):
+                assert time.monotonic() < deadline, name
+                programs.send(name)
+                time.sleep(0.2)
+        shut_down(server)
 
 
 def below(top):
@@ -54,22 +47,11 @@ def check_released(data, runnable, plain):
         assert path.startswith(f"{data}/released") or mode(path) & 0o077 == 0, path
 
 
-def refusal(data):
-    command = [*SERVER, "--data", data, "--group-read"]
-    result = subprocess.run(command, env=ENV, capture_output=True, text=True, timeout=60)
-    return result.returncode, result.stderr
-
-
 for folder in FOLDERS:
     os.mkdir(folder)
-for path, contents, bits in [
-    ("numbers.txt", "".join(f"{n}\n" for n in range(1, 5001)), 0o644),
-    ("kit/bin/run", "#!/bin/sh\n", 0o755),
-    ("kit/notes", "hi\n", 0o600),
-]:
-    with open(path, "w") as file:
-        file.write(contents)
-    os.chmod(path, bits)
+write("numbers.txt", NUMBERS)
+write("kit/bin/run", "#!/bin/sh\n", 0o755)
+write("kit/notes", "hi\n", 0o600)
 
 for umask in [0o000, 0o022, 0o077]:
     data = "shared-%o" % umask
@@ -96,7 +78,7 @@ if group != os.getegid():
     os.mkdir("other")
     os.chown("other", -1, group)
     os.chmod("other", 0o700)
-    code, log = refusal("other")
+    code, log = programs.refusal("--data", "other", "--group-read")
     assert code == 1 and f"other has group {group}" in log.replace('"', ""), log
     assert f"group {os.getegid()}" in log, log
     assert mode("other") == 0o700
@@ -116,5 +98,5 @@ except OSError as error:
     assert error.errno == errno.ENOTSUP, error
     print("this disk has no ACLs")
 else:
-    code, log = refusal("acl")
+    code, log = programs.refusal("--data", "acl", "--group-read")
     assert code == 1 and "has an ACL" in log and mode("acl") == 0o700, log
