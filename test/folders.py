@@ -98,7 +98,18 @@ with programs.serving() as server:
     os.truncate("vast/a", 4 << 30)
     refused = programs.try_send("vast")
     assert refused.returncode == 1 and "over 4 GiB" in refused.stderr, refused
+
+    # A folder's name is the last part of its path as that's written, and may have one slash after it.
+    os.mkdir("kit")
+    write("kit/a", "x\n")
+    assert programs.try_send("kit//").returncode == 1
+    os.chdir("kit")
+    assert programs.try_send(".").returncode == 1
+    os.chdir("..")
     assert len(programs.transfers()) == 2
+    assert programs.send("./kit/") == "ea7053fefa2d70b3 3 packets\n"
+    programs.wait_until(lambda: phase("kit") == "released")
+    assert is_released("kit", b"f 2 a\nx\n")
     shut_down(server)
 
 with programs.serving("--group-read"):

@@ -5,12 +5,13 @@ The test runner sets PROGRAM, BIN and PORT.
 """
 import errno
 import glob
+import hashlib
 import os
 import stat
 import struct
 import time
 
-from harness import NUMBERS, Programs, shut_down, write
+from harness import NUMBERS, Programs, read, shut_down, write
 
 programs = Programs.from_test_runner()
 SENT = ["numbers.txt", "kit", "none"]
@@ -86,6 +87,31 @@ if group != os.getegid():
     release_all("other", "--group-read")
     check_released("other", 0o750, 0o640)
     assert {os.lstat(path).st_gid for path in below("other")} == {group}
+
+# If only the staging folder passes another group on, the start works and a file's tries fail.
+if group != os.getegid():
+    for path in "half", "half/released", "half/staging":
+        os.mkdir(path)
+        os.chmod(path, 0o755)
+    os.chown("half/staging", -1, group)
+    os.chmod("half/staging", 0o2700)
+    folder = "half/released/" + hashlib.sha256(NUMBERS.encode()).hexdigest()
+    with programs.serving("--data", "half", "--group-read", log="half.log") as server:
+        programs.send("numbers.txt")
+        programs.wait_until(lambda: "couldn't release" in read("half.log"))
+        reason = f"{folder} has group {os.getegid()}, but released files get group {group}"
+        assert reason in read("half.log").replace('"', ""), read("half.log")
+        assert " checking " in programs.transfers()[0]
+        shut_down(server)
+
+    # README.md's way to change the group mends that, with nothing sent again.
+    for path in ["half", *below("half")]:
+        os.chown(path, -1, group)
+        if os.path.isdir(path):
+            os.chmod(path, mode(path) | stat.S_ISGID)
+    with programs.serving("--data", "half", "--group-read"):
+        programs.wait_until(lambda: " released " in programs.transfers()[0])
+    assert (mode(f"{folder}/numbers.txt"), os.lstat(f"{folder}/numbers.txt").st_gid) == (0o640, group)
 
 # This ACL names a user who has no rights while the mask is empty. Mode 710 would let that user in.
 NOBODY = 2**32 - 1
