@@ -4,7 +4,7 @@ import file_details { Opened }
 import io
 import tasks
 import unix { Metadata, Process }
-import ./release { staging_folder }
+import ./paths
 
 pub type Readers = owner | group
 
@@ -23,7 +23,8 @@ const non_owners_may_write = 0o022
 // "The group" is the one that a newly released file gets, and that's made in the staging folder.
 fn group_of_new_files(data: Path) -> Int {
   // If there's no staging folder yet, it will take after `data`.
-  parent = file_details.metadata(staging_folder(data), true) else file_details.metadata(data, true)
+  parent =
+    file_details.metadata(paths.staging_folder(data), true) else file_details.metadata(data, true)
   if parent is some(found) and (found.mode & passes_group_on) != 0 { return found.group }
   Process.group()
 }
@@ -55,7 +56,7 @@ pub fn open_data(data: Path) {
 
 // A release does this too, since it makes that folder again if someone has moved it away.
 pub fn open_released(data: Path, group: Int) {
-  add_rights("{data}/released", group_may_list | group_may_enter, group)
+  add_rights(paths.released_folder(data), group_may_list | group_may_enter, group)
 }
 
 // It leaves what's in the folder as it is.

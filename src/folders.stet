@@ -1,6 +1,5 @@
 // Releases a transfer that's a folder. It's unpacked in the staging folder, packed again to see
 // that it has the sender's checksum, and then moved into place in one step.
-import codec
 import error
 import file_details
 import io
@@ -10,8 +9,7 @@ import /share/manifest { Manifest }
 import /share/packing { Entry, Flaw, Outline }
 import /share/tree { Tree, name_on_disk }
 import ./access { Readers }
-import ./release { staged_path }
-import ./spool
+import ./paths { place_in }
 import ./state { Verdict }
 
 const chunk_size = 64 << 10
@@ -35,17 +33,17 @@ pub fn release(data: Path, spool_name: Str, manifest: Manifest, readers: Readers
   claim if succeeds and result != :released { unpack never called and move_if_whole never called }
 
   // It's unpacked only in its own staged folder, and synced before it's checked and moved.
-  claim before unpack(_, _, to, _) { to == path_in(staged_path(data, spool_name), manifest) }
+  claim before unpack(_, _, to, _) { to == place_in(paths.staged(data, spool_name), manifest) }
   claim before move_if_whole(_, staged, _, _) {
-    staged == staged_path(data, spool_name) and unpack returned _
+    staged == paths.staged(data, spool_name) and unpack returned _
   }
 
   // If it's for the group, then its top and its checksum's folder are shared before the move.
   claim before io.rename_new(from, _, _) {
     readers == :owner
       or (share_folders returned _
-        and share_staged(staged: staged_path(data, spool_name)) returned _
-        and (from == staged_path(data, spool_name) or access.open_checksum_folder returned _))
+        and share_staged(staged: paths.staged(data, spool_name)) returned _
+        and (from == paths.staged(data, spool_name) or access.open_checksum_folder returned _))
   }
 
   claim unpack.calls.size <= 1 and move_if_whole.calls.size <= 1
@@ -62,12 +60,12 @@ pub fn release(data: Path, spool_name: Str, manifest: Manifest, readers: Readers
   claim after unpack returned _ { move_if_whole returned _ or io.remove_tree called }
   claim after unpack failed _ { io.remove_tree called }
 
-  claim before io.remove_tree(path, _) { path == staged_path(data, spool_name) }
+  claim before io.remove_tree(path, _) { path == paths.staged(data, spool_name) }
 
-  staged = staged_path(data, spool_name)
+  staged = paths.staged(data, spool_name)
   io.remove_tree(staged)
 
-  spooled = spool.path(data, spool_name)
+  spooled = paths.spool(data, spool_name)
   if not is_whole(spooled, manifest) { return :rejected }
   form = io.open(spooled)
   outline = Outline.read(manifest.size, (at, size) => read_part(form, at, size)) catch Flaw(flaw) {
@@ -75,14 +73,14 @@ pub fn release(data: Path, spool_name: Str, manifest: Manifest, readers: Readers
   }
 
   // After a crash or a `forget`, it may be there already.
-  if io.exists(path_in(checksum_folder(data, manifest), manifest)) {
+  if io.exists(paths.place(data, manifest)) {
     _ = take outline  // Its paths can take 100 MB, and so can those that are read next.
     adopt(data, manifest)
     return :released
   }
 
   {
-    unpack(form, outline, path_in(staged, manifest), readers)
+    unpack(form, outline, place_in(staged, manifest), readers)
     if readers == :group { share_staged(staged) }
     move_if_whole(data, staged, manifest, readers)
   } catch e {
@@ -92,12 +90,6 @@ pub fn release(data: Path, spool_name: Str, manifest: Manifest, readers: Readers
 
   :released
 }
-
-fn checksum_folder(data: Path, manifest: Manifest) -> Path {
-  "{data}/released/{codec.hex(manifest.checksum)}"
-}
-
-fn path_in(parent: Path, manifest: Manifest) -> Path { "{parent}/{manifest.bare_name()}" }
 
 // Another program may have removed or shortened the spool.
 fn is_whole(spooled: Path, manifest: Manifest) -> Bool {
@@ -232,31 +224,33 @@ fn move_if_whole(data: Path, staged: Path, manifest: Manifest, readers: Readers)
     file_details.set_metadata,
   ]
 
-  claim before access.open_checksum_folder(path, _) { path == checksum_folder(data, manifest) }
+  claim before access.open_checksum_folder(path, _) {
+    path == paths.checksum_folder(data, manifest)
+  }
+
   claim never uses access.set_mode except [access.open_released, access.open_checksum_folder]
 
   // What's moved has the sender's checksum, and ends up in that checksum's folder.
   claim before io.rename_new(from, to, is_durable) {
     is_durable
-      and has_form(path_in(staged, manifest), manifest) returned true
-      and ((from == staged and to == checksum_folder(data, manifest))
-        or (from == path_in(staged, manifest)
-          and to == path_in(checksum_folder(data, manifest), manifest)))
+      and has_form(place_in(staged, manifest), manifest) returned true
+      and ((from == staged and to == paths.checksum_folder(data, manifest))
+        or (from == place_in(staged, manifest) and to == paths.place(data, manifest)))
   }
 
   claim succeeds == (io.rename_new returned _)
 
-  unpacked = path_in(staged, manifest)
+  unpacked = place_in(staged, manifest)
   if not has_form(unpacked, manifest) { fail error.other("the disk didn't keep what was unpacked") }
 
   // `staged` becomes the checksum's folder, so that a try which ends early leaves no empty one.
-  folder = checksum_folder(data, manifest)
-  io.make_folders("{data}/released")
+  folder = paths.checksum_folder(data, manifest)
+  io.make_folders(paths.released_folder(data))
   if readers == :group { access.open_released(data, access.group_of(staged)) }
   io.rename_new(staged, folder) catch io.Error { reason: :exists, .. } {
     io.make_folders(folder)  // Whatever made it may have crashed before its name was synced.
     if readers == :group { access.open_checksum_folder(folder, access.group_of(staged)) }
-    io.rename_new(unpacked, path_in(folder, manifest))
+    io.rename_new(unpacked, paths.place(data, manifest))
   }
 }
 
@@ -264,11 +258,11 @@ fn move_if_whole(data: Path, staged: Path, manifest: Manifest, readers: Readers)
 fn adopt(data: Path, manifest: Manifest) {
   claim never uses files except [files.read, io.sync_tree, io.sync_parent]
   claim if succeeds {
-    has_form(path_in(checksum_folder(data, manifest), manifest), manifest) returned true
+    has_form(paths.place(data, manifest), manifest) returned true
   }
 
-  folder = checksum_folder(data, manifest)
-  place = path_in(folder, manifest)
+  folder = paths.checksum_folder(data, manifest)
+  place = paths.place(data, manifest)
   if not has_form(place, manifest) { fail error.other("something else is already in its place") }
 
   // A crash may have come between its move and the syncs.

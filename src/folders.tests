@@ -1,4 +1,5 @@
 // These tests leave out the store and the network, so that they can stop a try at every step.
+import codec
 import file_details
 import system { FakeDisk }
 
@@ -21,9 +22,7 @@ fn try_release(readers: Readers) -> Verdict? {
   release("data", "one", manifest_of(form), readers) catch _ { none }
 }
 
-fn place() -> Path {
-  path_in(checksum_folder("data", manifest_of(form)), manifest_of(form))
-}
+fn place() -> Path { paths.place("data", manifest_of(form)) }
 
 fn is_in_place(readers: Readers) -> Bool {
   if io.list_names("data/released").is_empty() { return false }
@@ -90,7 +89,7 @@ test "a file of several chunks is unpacked whole" {
   packed = concat(["f {contents.size} a\n", contents, "f 1 b\nx"])
   receive(packed)
   expect release("data", "one", manifest_of(packed), :owner) == :released
-  expect io.read("{checksum_folder("data", manifest_of(packed))}/kit/a") == contents
+  expect io.read("{paths.checksum_folder("data", manifest_of(packed))}/kit/a") == contents
 }
 
 test "a spool that's short or missing is rejected" {
@@ -125,8 +124,8 @@ type Lines = List<(Bool, Pieces)> where it.size <= 4
 test "whatever its paths, a form is refused or released exactly, and nothing else changes" (
   lines: Lines,
 ) {
-  paths = lines.map(((is_folder, pieces)) => (pieces.map(it => it.text).join(""), is_folder))
-  sent = paths.sorted()
+  entries = lines.map(((is_folder, pieces)) => (pieces.map(it => it.text).join(""), is_folder))
+  sent = entries.sorted()
     .map(((path, is_folder)) => if is_folder { "d 0 {path}\n" } else { "f 1 {path}\nx" })
     .join("")
   receive(sent)
@@ -136,7 +135,7 @@ test "whatever its paths, a form is refused or released exactly, and nothing els
 
   var expected = copy before
   if verdict is not :refused(_) {
-    expected += [top, "{top}/kit"] + paths.map(it => "{top}/kit/{system.decode_file_name(it.0)}")
+    expected += [top, "{top}/kit"] + entries.map(it => "{top}/kit/{system.decode_file_name(it.0)}")
   }
 
   expect io.walk(".", _ => true).map(entry => entry.name).sorted() == expected.sorted()

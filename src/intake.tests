@@ -2,6 +2,7 @@
 import sha256
 import system { FakeDisk, FakeEnv, FakeLog }
 import /share/cutting
+import ./paths
 import ./state { Forgetting }
 
 with Fs, Disk, FileInfo, FileControl = FakeDisk.new(), Env = FakeEnv {}, Log = FakeLog {}
@@ -41,7 +42,7 @@ fn held_pieces() -> List<Int> {
 
   expect held.size == (state.transfers.get(id)?.held else 0)
   if state.transfers.get(id) is some(transfer) {
-    spooled = io.read(spool.path("data", transfer.spool_name))
+    spooled = io.read(paths.spool("data", transfer.spool_name))
     expect held.all(number => spooled[number] == contents[number])
   }
 
@@ -52,7 +53,7 @@ test "a forget falls before, within or after a batch, and leaves no part of what
   batch: List<Int> = each([1, 2, 4], [1, 2, 3, 4, 5])
   delay = each(0s, 1ms)
   with saved_state.Store = database.open_in("data/store") {
-    io.make_folders(spool.folder("data"))
+    io.make_folders(paths.spool_folder("data"))
     save_pieces([0])
     (_, outcome) = simulate(
       only: [],
@@ -74,13 +75,13 @@ test "a forget falls before, within or after a batch, and leaves no part of what
     save_pieces([0, 1, 2, 3, 4, 5])
     expect held_pieces().size == contents.size
     spool.sweep("data")
-    expect io.list_names(spool.folder("data")).size == 1
+    expect io.list_names(paths.spool_folder("data")).size == 1
   }
 }
 
 test "a sweep never takes the spool of a transfer that's beginning" {
   with saved_state.Store = database.open_in("data/store") {
-    io.make_folders(spool.folder("data"))
+    io.make_folders(paths.spool_folder("data"))
     _ = simulate(only: [], () => tasks.all(() => save_pieces([0, 3]), () => spool.sweep("data")))
     expect held_pieces() == [0, 3]
   }
@@ -88,15 +89,15 @@ test "a sweep never takes the spool of a transfer that's beginning" {
 
 test "a sweep takes nothing from a spool that's being replaced" {
   with saved_state.Store = database.open_in("data/store") {
-    io.make_folders(spool.folder("data"))
+    io.make_folders(paths.spool_folder("data"))
     save_pieces([0])
 
     // This leaves it too long, as a sync that fails does.
-    spooled = io.open_to_write(spool.path("data", database.state().spool_names().keys()[0]))
+    spooled = io.open_to_write(paths.spool("data", database.state().spool_names().keys()[0]))
     spooled.resize(spooled.size() + 1)
     spooled.close()
 
     _ = simulate(only: [], () => tasks.all(() => save_pieces([3]), () => spool.sweep("data")))
-    expect held_pieces() == [0, 3] and io.list_names(spool.folder("data")).size == 1
+    expect held_pieces() == [0, 3] and io.list_names(paths.spool_folder("data")).size == 1
   }
 }

@@ -18,6 +18,7 @@ import ./access { Readers }
 import ./folders
 import ./intake
 import ./operator
+import ./paths
 import ./release
 import ./spool
 import ./state { database }
@@ -67,19 +68,15 @@ claim never uses files except [
 claim never uses io.rename except [release.move_if_whole, spool.rewrite]
 claim never uses io.create_new except [release.copy_start, spool.rewrite]
 claim never uses release.move_if_whole except [release.release]
-claim before io.open_to_write(path, _, _) { spool.path returned path }
+claim before io.open_to_write(path, _, _) { paths.spool returned path }
 
 claim before io.rename(from, to, _) {
-  release.staged_path returned from or (spool.path returned from and spool.path returned to)
+  paths.staged returned from or (paths.spool returned from and paths.spool returned to)
 }
 
-claim before io.create_new(path, _) {
-  spool.path returned path or release.staged_path returned path
-}
+claim before io.create_new(path, _) { paths.spool returned path or paths.staged returned path }
 
-claim before io.remove(path, _) {
-  spool.path returned path or release.staged_path returned path
-}
+claim before io.remove(path, _) { paths.spool returned path or paths.staged returned path }
 
 // Likewise, a folder gets there only by the move that checks it, and that move replaces nothing.
 claim never uses io.rename_new except [folders.move_if_whole]
@@ -87,7 +84,7 @@ claim never uses folders.move_if_whole except [folders.release]
 claim never uses io.Folder.open_or_create except [folders.unpack]
 claim never uses io.Folder.create_new except [folders.unpack]
 claim never uses io.Folder.make_folders except [folders.unpack]
-claim before io.remove_tree(path, _) { release.staged_path returned path }
+claim before io.remove_tree(path, _) { paths.staged returned path }
 
 // A mode is set in just one place, and only with --group-read.
 claim never uses file_details.set_metadata except [access.set_mode]
@@ -131,9 +128,8 @@ fn main() {
     access.check_data(data) catch e { fail shut_out("{e}") }
   }
 
-  with saved_state.Store = database.open_in(store_folder(data)) {
-    io.make_folders(spool.folder(data))
-    release.make_folders(data)
+  with saved_state.Store = database.open_in(paths.store_folder(data)) {
+    for folder in paths.folders_to_make(data) { io.make_folders(folder) }
     if readers == :group {
       access.open_data(data) catch e { fail shut_out("{e}") }
     }
@@ -145,26 +141,22 @@ fn main() {
 
 fn shut_out(reason: LogLine) -> error.Error { error.other("couldn't let the group in: {reason}") }
 
-fn store_folder(data: Path) -> Path { "{data}/store" }
-
 // The sweep clears these two folders, so the server can't take over ones that are in use. This has
 // to come before the store is opened, since that saves a state.
 fn check_before_first_start(data: Path) {
   claim never uses files except [files.read]
 
   if has_saved_state(data) { return }
-  for folder in [spool.folder(data), release.staging_folder(data)] {
+  for folder in [paths.spool_folder(data), paths.staging_folder(data)] {
     if io.exists(folder) and not io.list_names(folder).is_empty() {
       fail error.other("{folder} isn't empty, and the server would clear it, so use another --data")
     }
   }
 }
 
-// The store keeps its journal in these two files. If they hold anything else, it won't open.
+// Any bytes count, since the store won't open if they aren't its own.
 fn has_saved_state(data: Path) -> Bool {
-  ["state.0", "state.1"].any(name => {
-    io.stat("{store_folder(data)}/{name}") is some(found) and found.size > 0
-  })
+  paths.state_files(data).any(file => io.stat(file) is some(found) and found.size > 0)
 }
 
 // The only name allowed is localhost, since the system may take another, such as "0", for them all.

@@ -1,5 +1,4 @@
 // Checks a transfer that has all of its pieces, and moves it to where the inside can use it.
-import codec
 import error
 import file_details
 import io
@@ -12,7 +11,7 @@ import server/store
 import /share/manifest { Manifest }
 import ./access { Readers }
 import ./folders
-import ./spool
+import ./paths
 import ./state { database, Forgetting, Releases, State, Transfer, Verdict, max_unfinished }
 
 const chunk_size = 64 << 10
@@ -24,11 +23,6 @@ const job_options = jobs.Options {
   max_concurrent: 2,
   try_timeout: 1h,
   limits: tasks.Limits { cpu: :per_slice(10s) },
-}
-
-pub fn make_folders(data: Path) {
-  io.make_folders(staging_folder(data))
-  io.make_folders("{data}/released")
 }
 
 pub fn run(data: Path, readers: Readers) {
@@ -113,10 +107,10 @@ pub fn release(data: Path, spool_name: Str, manifest: Manifest, readers: Readers
 
   // What's released is a new copy, since a sync of the spool may have failed at some point, and a
   // disk can then lose bytes that still read back.
-  staged = staged_path(data, spool_name)
+  staged = paths.staged(data, spool_name)
   io.remove(staged)
   {
-    copy_start(spool.path(data, spool_name), staged, manifest.size, readers)
+    copy_start(paths.spool(data, spool_name), staged, manifest.size, readers)
     if move_if_whole(data, staged, manifest, readers) { return :released }
   } catch e {
     as_cleanup(() => io.remove(staged)) catch _ {}  // If this fails too, the next try removes it.
@@ -127,40 +121,35 @@ pub fn release(data: Path, spool_name: Str, manifest: Manifest, readers: Readers
   :rejected
 }
 
-pub fn staging_folder(data: Path) -> Path { "{data}/staging" }
-
-pub fn staged_path(data: Path, spool_name: Str) -> Path { "{staging_folder(data)}/{spool_name}" }
-
 // Removes each staged copy that has outlasted its transfer, whatever becomes of the others.
 pub fn sweep(data: Path) {
   claim after io.list_names(_) returned names {
     after State.spool_names(_) returned in_use {
       every name in names {
-        in_use.has(name) or io.remove_tree(staged_path(data, name)) called
+        in_use.has(name) or io.remove_tree(paths.staged(data, name)) called
       }
     }
   }
 
   // As with spools, the state has to be read after the folder.
-  names = io.list_names(staging_folder(data))
+  names = io.list_names(paths.staging_folder(data))
   in_use = database.state().spool_names()
   for at, name in names {
     invariant after State.spool_names(_) returned _ {
       every done in names[..at] {
-        in_use.has(done) or io.remove_tree(staged_path(data, done)) called
+        in_use.has(done) or io.remove_tree(paths.staged(data, done)) called
       }
     }
 
     if not in_use.has(name) {
-      io.remove_tree(staged_path(data, name)) catch e {
+      io.remove_tree(paths.staged(data, name)) catch e {
         Log.line("couldn't remove a staged copy: {e}")
       }
     }
   }
 }
 
-// A file's only way into the released folder (see the claims in main.stet). A file's folder is
-// named after its checksum, so a release never replaces different contents.
+// A file's only way into the released folder (see the claims in main.stet).
 fn move_if_whole(data: Path, staged: Path, manifest: Manifest, readers: Readers) -> Bool {
   // Nothing here can change the file between its check and its move. Only folders' modes are set.
   claim never uses files except [
@@ -190,8 +179,7 @@ fn move_if_whole(data: Path, staged: Path, manifest: Manifest, readers: Readers)
   }
 
   if checksum_of(staged) != manifest.checksum { return false }
-  folder: Path = "{data}/released/{codec.hex(manifest.checksum)}"
-  place: Path = "{folder}/{manifest.name}"
+  (folder, place) = (paths.checksum_folder(data, manifest), paths.place(data, manifest))
   io.make_folders(folder)
 
   // The group is let in first, in case of a crash, but not for a move that's bound to fail.

@@ -1,3 +1,4 @@
+import codec
 import file_details
 import system { FakeDisk, FakeEnv, FakeLog }
 import server/saved_state
@@ -14,9 +15,13 @@ fn manifest_of(sent: [u8]) -> Manifest {
   Manifest { checksum, size: sent.size, piece_size: 1000, rows: 4, columns: 4, name: "a.iso" }
 }
 
+fn make_folders() {
+  for folder in paths.folders_to_make("data") { io.make_folders(folder) }
+}
+
 // Releases a spool with these bytes, or a missing one.
 fn verdict_on(spooled: [u8]?, manifest: Manifest) -> Verdict {
-  make_folders("data")
+  make_folders()
   if spooled is some(bytes) { Fs.files["data/spool/one"] = copy bytes }
   verdict = release("data", "one", manifest, :owner)
   expect io.list_names("data/staging").is_empty()
@@ -44,14 +49,6 @@ test "a spool that's short or missing is rejected" {
   expect io.list_names("data/released").is_empty()
 }
 
-// main.stet's claims take these two functions' word for it.
-test "spools and staged copies are outside the released folder" {
-  expect spool.path("data", "one").display() == "data/spool/one"
-  expect staged_path("data", "one").display() == "data/staging/one"
-  name = each("..", "../released/a")
-  expect not spool.path("data", name).is_valid() and not staged_path("data", name).is_valid()
-}
-
 fn one_piece() -> Manifest { manifest_of("abc") }
 
 fn folder_of_one_piece() -> Path { "data/released/{codec.hex(one_piece().checksum)}" }
@@ -75,7 +72,7 @@ fn receive_one_piece() {
 fn run_briefly() { _ = tasks.within(500ms, () => run("data", :owner)) }
 
 fn begin_blocked_release() {
-  make_folders("data")
+  make_folders()
   io.save(folder_of_one_piece(), "in the way")
   receive_one_piece()
 }

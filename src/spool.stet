@@ -6,16 +6,12 @@ import /share/grid { Part, add_to_parity }
 import /share/manifest { GridNumber, Manifest }
 import /share/payloads { byte_in, is_payload, is_xor_without, one_more_cancels, others_cancel }
 import ./losses { Repair }
+import ./paths { draft_suffix }
 import ./state { database, State }
 
 const chunk_size = 64 << 10
-const draft_suffix = ".new"
 
 pub type Spool { file: io.File, pub readonly manifest: Manifest }
-
-pub fn folder(data: Path) -> Path { "{data}/spool" }
-
-pub fn path(data: Path, name: Str) -> Path { "{folder(data)}/{name}" }
 
 // A new spool is sparse, so it takes up room only as packets arrive.
 pub fn open(data: Path, name: Str, manifest: Manifest) -> Spool {
@@ -23,7 +19,7 @@ pub fn open(data: Path, name: Str, manifest: Manifest) -> Spool {
     result.manifest == manifest and io.File.write_at never failed
   }
 
-  spool = path(data, name)
+  spool = paths.spool(data, name)
   size = full_size(manifest)
   if io.stat(spool) is some(found) and found.size > size { rewrite(data, name) }
   file = io.open_to_write(spool)
@@ -34,14 +30,14 @@ pub fn open(data: Path, name: Str, manifest: Manifest) -> Spool {
 // Puts a copy in the place of a spool that `sync` has left too long. The copy is too long as well,
 // so that all this is done again if the move fails.
 fn rewrite(data: Path, name: Str) {
-  claim before io.rename(from, to, _) { path returned from and path returned to }
+  claim before io.rename(from, to, _) { paths.spool returned from and paths.spool returned to }
   claim if succeeds { io.File.write_at never failed }
 
   // Only a finished copy of the spool takes its place.
   claim before io.rename(from, to, is_durable) { is_durable and copy_sparsely(to, from) returned _ }
   claim never uses files except [copy_sparsely, io.remove, io.rename]
 
-  (spool, draft) = (path(data, name), path(data, name + draft_suffix))
+  (spool, draft) = (paths.spool(data, name), paths.spool(data, name + draft_suffix))
   io.remove(draft)
   {
     copy_sparsely(spool, draft)
@@ -253,24 +249,24 @@ pub fn sweep(data: Path) {
   claim after io.list_names(_) returned names {
     after State.spool_names(_) returned in_use {
       every name in names {
-        in_use.has(name.trim_suffix(draft_suffix)) or io.remove(path(data, name)) called
+        in_use.has(name.trim_suffix(draft_suffix)) or io.remove(paths.spool(data, name)) called
       }
     }
   }
 
   // A spool's name is saved before its file is made, so the state has to be read after the folder.
-  names = io.list_names(folder(data))
+  names = io.list_names(paths.spool_folder(data))
   in_use = database.state().spool_names()
   var failure: io.Error? = none
   for at, name in names {
     invariant after State.spool_names(_) returned _ {
       every done in names[..at] {
-        in_use.has(done.trim_suffix(draft_suffix)) or io.remove(path(data, done)) called
+        in_use.has(done.trim_suffix(draft_suffix)) or io.remove(paths.spool(data, done)) called
       }
     }
 
     if not in_use.has(name.trim_suffix(draft_suffix)) {
-      io.remove(path(data, name)) catch e { failure = e }
+      io.remove(paths.spool(data, name)) catch e { failure = e }
     }
   }
 

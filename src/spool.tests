@@ -20,7 +20,7 @@ fn expect_kept_by_rewrite(bytes: [u8]) {
   rewrite("data", "one")
   Disk.restart(0)  // The power fails.
   expect Fs.files.keys() == ["data/spool/one"]
-  expect io.read(path("data", "one")) == bytes
+  expect io.read(paths.spool("data", "one")) == bytes
 }
 
 test "a spool's copy has every byte in its place" (chunks: Chunks, cut_off: InChunk) {
