@@ -4,6 +4,7 @@ import system { FakeDisk, FakeEnv, FakeLog }
 import /share/cutting
 import ./paths
 import ./state { Forgetting }
+import ./sweep { sweep_spools }
 
 with Fs, Disk, FileInfo, FileControl = FakeDisk.new(), Env = FakeEnv {}, Log = FakeLog {}
 
@@ -74,7 +75,7 @@ test "a forget falls before, within or after a batch, and leaves no part of what
 
     save_pieces([0, 1, 2, 3, 4, 5])
     expect held_pieces().size == contents.size
-    spool.sweep("data")
+    sweep_spools("data")
     expect io.list_names(paths.spool_folder("data")).size == 1
   }
 }
@@ -82,7 +83,7 @@ test "a forget falls before, within or after a batch, and leaves no part of what
 test "a sweep never takes the spool of a transfer that's beginning" {
   with saved_state.Store = database.open_in("data/store") {
     io.make_folders(paths.spool_folder("data"))
-    _ = simulate(only: [], () => tasks.all(() => save_pieces([0, 3]), () => spool.sweep("data")))
+    _ = simulate(only: [], () => tasks.all(() => save_pieces([0, 3]), () => sweep_spools("data")))
     expect held_pieces() == [0, 3]
   }
 }
@@ -97,7 +98,7 @@ test "a sweep takes nothing from a spool that's being replaced" {
     spooled.resize(spooled.size() + 1)
     spooled.close()
 
-    _ = simulate(only: [], () => tasks.all(() => save_pieces([3]), () => spool.sweep("data")))
+    _ = simulate(only: [], () => tasks.all(() => save_pieces([3]), () => sweep_spools("data")))
     expect held_pieces() == [0, 3] and io.list_names(paths.spool_folder("data")).size == 1
   }
 }

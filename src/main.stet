@@ -22,8 +22,7 @@ import ./paths
 import ./release
 import ./spool
 import ./state { database }
-
-pub const sweep_interval = 10s
+import ./sweep
 
 // Nothing is ever sent toward the outside sender: the program only listens and receives on UDP.
 claim never uses Udp except [Udp.listen, Udp.receive]
@@ -123,7 +122,7 @@ fn main() {
   tokens = config.tokens_from_env("TOKENS")
   data: Path = options.data?.path() else "data"
   readers: Readers = if options.group_read { :group } else { :owner }
-  check_before_first_start(data)
+  sweep.check_before_first_start(data)
   if readers == :group {
     access.check_data(data) catch e { fail shut_out("{e}") }
   }
@@ -140,24 +139,6 @@ fn main() {
 }
 
 fn shut_out(reason: LogLine) -> error.Error { error.other("couldn't let the group in: {reason}") }
-
-// The sweep clears these two folders, so the server can't take over ones that are in use. This has
-// to come before the store is opened, since that saves a state.
-fn check_before_first_start(data: Path) {
-  claim never uses files except [files.read]
-
-  if has_saved_state(data) { return }
-  for folder in [paths.spool_folder(data), paths.staging_folder(data)] {
-    if io.exists(folder) and not io.list_names(folder).is_empty() {
-      fail error.other("{folder} isn't empty, and the server would clear it, so use another --data")
-    }
-  }
-}
-
-// Any bytes count, since the store won't open if they aren't its own.
-fn has_saved_state(data: Path) -> Bool {
-  paths.state_files(data).any(file => io.stat(file) is some(found) and found.size > 0)
-}
 
 // The only name allowed is localhost, since the system may take another, such as "0", for them all.
 fn is_one_address(host: Str) -> Bool {
@@ -183,18 +164,11 @@ fn serve(
       _ = tasks.all(
         () => receive(outside, data),
         () => release.run(data, readers),
-        () => keep_sweeping(data),
+        () => sweep.run(data),
       )
     },
   )
   if not has_listened { tasks.quit(1) }
-}
-
-fn keep_sweeping(data: Path) {
-  while tasks.sleep(sweep_interval) is :woke {
-    spool.sweep(data) catch e { Log.line("couldn't remove old spools: {e}") }
-    release.sweep(data) catch e { Log.line("couldn't remove old staged copies: {e}") }
-  }
 }
 
 fn receive(outside: net.Socket, data: Path) {

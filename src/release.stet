@@ -12,7 +12,7 @@ import /share/manifest { Manifest }
 import ./access { Readers }
 import ./folders
 import ./paths
-import ./state { database, Forgetting, Releases, State, Transfer, Verdict, max_unfinished }
+import ./state { database, Forgetting, Releases, Transfer, Verdict, max_unfinished }
 
 const chunk_size = 64 << 10
 
@@ -119,34 +119,6 @@ pub fn release(data: Path, spool_name: Str, manifest: Manifest, readers: Readers
 
   io.remove(staged)
   :rejected
-}
-
-// Removes each staged copy that has outlasted its transfer, whatever becomes of the others.
-pub fn sweep(data: Path) {
-  claim after io.list_names(_) returned names {
-    after State.spool_names(_) returned in_use {
-      every name in names {
-        in_use.has(name) or io.remove_tree(paths.staged(data, name)) called
-      }
-    }
-  }
-
-  // As with spools, the state has to be read after the folder.
-  names = io.list_names(paths.staging_folder(data))
-  in_use = database.state().spool_names()
-  for at, name in names {
-    invariant after State.spool_names(_) returned _ {
-      every done in names[..at] {
-        in_use.has(done) or io.remove_tree(paths.staged(data, done)) called
-      }
-    }
-
-    if not in_use.has(name) {
-      io.remove_tree(paths.staged(data, name)) catch e {
-        Log.line("couldn't remove a staged copy: {e}")
-      }
-    }
-  }
 }
 
 // A file's only way into the released folder (see the claims in main.stet).

@@ -5,6 +5,7 @@ import server/saved_state
 import /share/grid { Cell }
 import ./arrivals { Arrivals }
 import ./state { Progress }
+import ./sweep { sweep_staged_copies }
 
 with Fs, Disk, FileInfo, FileControl = FakeDisk.new(), Env = FakeEnv {}, Log = FakeLog {}
 
@@ -138,7 +139,7 @@ test "a sweep takes the stray copies that it can, and not one that's in use" {
     }
 
     file_details.chmod("data/staging/.snapshot", 0o500)
-    sweep("data")
+    sweep_staged_copies("data")
     expect io.list_names("data/staging") == [".snapshot", in_use]
   }
 }

@@ -7,7 +7,6 @@ import /share/manifest { GridNumber, Manifest }
 import /share/payloads { byte_in, is_payload, is_xor_without, one_more_cancels, others_cancel }
 import ./losses { Repair }
 import ./paths { draft_suffix }
-import ./state { database, State }
 
 const chunk_size = 64 << 10
 
@@ -241,34 +240,4 @@ pub fn Spool.sync(self) {
   @file.resize(size + 1)
   as_cleanup(() => @file.sync())  // An ordinary shutdown leaves no mark.
   @file.resize(size)
-}
-
-// Removes the spools that no transfer needs any more.
-pub fn sweep(data: Path) {
-  // It tries to remove each spool that isn't in use, and its draft, whatever became of the others.
-  claim after io.list_names(_) returned names {
-    after State.spool_names(_) returned in_use {
-      every name in names {
-        in_use.has(name.trim_suffix(draft_suffix)) or io.remove(paths.spool(data, name)) called
-      }
-    }
-  }
-
-  // A spool's name is saved before its file is made, so the state has to be read after the folder.
-  names = io.list_names(paths.spool_folder(data))
-  in_use = database.state().spool_names()
-  var failure: io.Error? = none
-  for at, name in names {
-    invariant after State.spool_names(_) returned _ {
-      every done in names[..at] {
-        in_use.has(done.trim_suffix(draft_suffix)) or io.remove(paths.spool(data, done)) called
-      }
-    }
-
-    if not in_use.has(name.trim_suffix(draft_suffix)) {
-      io.remove(paths.spool(data, name)) catch e { failure = e }
-    }
-  }
-
-  if failure is some(e) { fail e }
 }

@@ -3,7 +3,7 @@ import server/scenarios {
   becomes_true, main_host, power_loss, remove_file, send_sigterm, set_disk_fault, start, wait,
   write_file,
 }
-import /src/main { sweep_interval }
+import /src/sweep { sweep_interval }
 import ./helpers/disk { files_in }
 import ./helpers/sample { Obstacle, Sample, laid_out, large_sample, numbers_txt, one_grid, sample }
 import ./helpers/server { Interlude, ask, pass, send_datagram, with_server }

@@ -5,7 +5,7 @@ import tasks
 import server/scenarios { power_loss, start, udp_connect_to, wait }
 import /share/samples { tools_checksum, tools_form }
 import /share/scene_disk { on_disk }
-import /src/main { sweep_interval }
+import /src/sweep { sweep_interval }
 import ./helpers/disk { has_no_leftovers, names_in, stats_at }
 import ./helpers/sample { Sample, in_default_layout, laid_out, large_sample, tools }
 import ./helpers/server { ask, send_datagram, with_server }

@@ -4,7 +4,7 @@ import server/scenarios {
   checkpoint, count_files_containing, count_writes_containing, send_sigterm, udp_connect_to, wait,
   write_bytes,
 }
-import /src/main { sweep_interval }
+import /src/sweep { sweep_interval }
 import ./helpers/sample { Sample, one_grid, sample }
 import ./helpers/server { ask, send_datagram, token, with_server }
 

@@ -6,7 +6,7 @@ import server/scenarios {
   write_file,
 }
 import /share/scene_disk { on_disk }
-import /src/main { sweep_interval }
+import /src/sweep { sweep_interval }
 import ./helpers/disk { files_in, make_folder_with, stats_at }
 import ./helpers/sample { copy_txt, numbers_txt, one_grid }
 import ./helpers/server {
