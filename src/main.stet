@@ -15,11 +15,12 @@ import server/config
 import server/listener
 import server/saved_state
 import ./access { Readers }
-import ./folders
+import ./file_release
+import ./folder_release
 import ./intake
 import ./operator
 import ./paths
-import ./release
+import ./release_queue
 import ./spool
 import ./state { database }
 import ./sweep
@@ -64,9 +65,9 @@ claim never uses files except [
 
 // It writes, moves and removes only spools and staged copies. So a file gets into the released
 // folder only by the move that checks it, and is never changed or removed there.
-claim never uses io.rename except [release.move_if_whole, spool.rewrite]
-claim never uses io.create_new except [release.copy_start, spool.rewrite]
-claim never uses release.move_if_whole except [release.release]
+claim never uses io.rename except [file_release.move_if_whole, spool.rewrite]
+claim never uses io.create_new except [file_release.copy_start, spool.rewrite]
+claim never uses file_release.move_if_whole except [file_release.release_file]
 claim before io.open_to_write(path, _, _) { paths.spool returned path }
 
 claim before io.rename(from, to, _) {
@@ -78,17 +79,17 @@ claim before io.create_new(path, _) { paths.spool returned path or paths.staged 
 claim before io.remove(path, _) { paths.spool returned path or paths.staged returned path }
 
 // Likewise, a folder gets there only by the move that checks it, and that move replaces nothing.
-claim never uses io.rename_new except [folders.move_if_whole]
-claim never uses folders.move_if_whole except [folders.release]
-claim never uses io.Folder.open_or_create except [folders.unpack]
-claim never uses io.Folder.create_new except [folders.unpack]
-claim never uses io.Folder.make_folders except [folders.unpack]
+claim never uses io.rename_new except [folder_release.move_unpacked]
+claim never uses folder_release.move_unpacked except [folder_release.release_folder]
+claim never uses io.Folder.open_or_create except [folder_release.unpack]
+claim never uses io.Folder.create_new except [folder_release.unpack]
+claim never uses io.Folder.make_folders except [folder_release.unpack]
 claim before io.remove_tree(path, _) { paths.staged returned path }
 
 // A mode is set in just one place, and only with --group-read.
 claim never uses file_details.set_metadata except [access.set_mode]
 claim never uses access.set_mode except [access.add_rights, access.share_file, access.share_folder]
-claim never uses access.set_mode except [access.open_data, release.try_release]
+claim never uses access.set_mode except [access.open_data, release_queue.try_release]
 
 claim before access.open_data(_) {
   any cli.read<Options>(_, _, _, _, _) returned options { options.group_read }
@@ -163,7 +164,7 @@ fn serve(
     background: () => {
       _ = tasks.all(
         () => receive(outside, data),
-        () => release.run(data, readers),
+        () => release_queue.run(data, readers),
         () => sweep.run(data),
       )
     },

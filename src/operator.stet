@@ -10,7 +10,7 @@ import server/saved_state
 import /share/grid { Cell }
 import /share/manifest { GridNumber, Manifest }
 import /share/ranges
-import ./release
+import ./release_queue
 import ./state { database, State, Transfer }
 
 const max_line_size = 1024
@@ -153,7 +153,7 @@ fn send_list(
 }
 
 fn forget(operator: Str, id: Str) -> Str {
-  outcome = release.forget(id) catch e {
+  outcome = release_queue.forget(id) catch e {
     Log.line("couldn't forget {id}: {e}")
     return "error try-later\n"
   }

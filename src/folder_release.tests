@@ -19,7 +19,7 @@ fn receive(bytes: [u8]) {
 }
 
 fn try_release(readers: Readers) -> Verdict? {
-  release("data", "one", manifest_of(form), readers) catch _ { none }
+  release_folder("data", "one", manifest_of(form), readers) catch _ { none }
 }
 
 fn place() -> Path { paths.place("data", manifest_of(form)) }
@@ -88,7 +88,7 @@ test "a file of several chunks is unpacked whole" {
     List.filled_by(each(chunk_size - 1, chunk_size, 2 * chunk_size + 1), at => u8(at % 251))
   packed = concat(["f {contents.size} a\n", contents, "f 1 b\nx"])
   receive(packed)
-  expect release("data", "one", manifest_of(packed), :owner) == :released
+  expect release_folder("data", "one", manifest_of(packed), :owner) == :released
   expect io.read("{paths.checksum_folder("data", manifest_of(packed))}/kit/a") == contents
 }
 
@@ -102,7 +102,8 @@ test "a disk that doesn't keep a folder as it was sent releases nothing" {
   sent = "d 0 A\nf 0 A/b\nd 0 a\nx 0 a/c\n"
   receive(sent)
   if each(true, false) { Fs.ignores_case = true } else { Fs.fixed_mode = 0o700 }
-  expect release("data", "one", manifest_of(sent), :owner) fails e and "{e}".contains("didn't keep")
+  expect release_folder("data", "one", manifest_of(sent), :owner) fails e
+    and "{e}".contains("didn't keep")
   expect io.list_names("data/released").is_empty() and io.list_names("data/staging").is_empty()
 }
 
@@ -131,7 +132,7 @@ test "whatever its paths, a form is refused or released exactly, and nothing els
   receive(sent)
   before = io.walk(".", _ => true).map(entry => entry.name)
   top = "data/released/{codec.hex(sha256.sha256(sent))}"
-  verdict = release("data", "one", manifest_of(sent), :owner)
+  verdict = release_folder("data", "one", manifest_of(sent), :owner)
 
   var expected = copy before
   if verdict is not :refused(_) {

@@ -15,11 +15,16 @@ import ./state { Verdict }
 const chunk_size = 64 << 10
 
 // This may be called again after a crash at any point.
-pub fn release(data: Path, spool_name: Str, manifest: Manifest, readers: Readers) -> Verdict {
+pub fn release_folder(
+  data: Path,
+  spool_name: Str,
+  manifest: Manifest,
+  readers: Readers,
+) -> Verdict {
   // It's released just if it has been moved into place, or was found there.
   claim if succeeds {
     (result == :released)
-      == (move_if_whole(manifest: manifest) returned _ or adopt(manifest: manifest) returned _)
+      == (move_unpacked(manifest: manifest) returned _ or adopt(manifest: manifest) returned _)
   }
 
   // It's rejected just if the spool fails its check, and nothing else is done with such a spool.
@@ -30,11 +35,11 @@ pub fn release(data: Path, spool_name: Str, manifest: Manifest, readers: Readers
   claim before Entry.read(_, _) { is_whole(manifest: manifest) returned true }
 
   // Nothing is made for a form that's refused or rejected.
-  claim if succeeds and result != :released { unpack never called and move_if_whole never called }
+  claim if succeeds and result != :released { unpack never called and move_unpacked never called }
 
   // It's unpacked only in its own staged folder, and synced before it's checked and moved.
   claim before unpack(_, _, to, _) { to == place_in(paths.staged(data, spool_name), manifest) }
-  claim before move_if_whole(_, staged, _, _) {
+  claim before move_unpacked(_, staged, _, _) {
     staged == paths.staged(data, spool_name) and unpack returned _
   }
 
@@ -46,18 +51,18 @@ pub fn release(data: Path, spool_name: Str, manifest: Manifest, readers: Readers
         and (from == paths.staged(data, spool_name) or access.open_checksum_folder returned _))
   }
 
-  claim unpack.calls.size <= 1 and move_if_whole.calls.size <= 1
+  claim unpack.calls.size <= 1 and move_unpacked.calls.size <= 1
   claim never uses files except [
     files.read,
     io.remove_tree,
     unpack,
     share_staged,
-    move_if_whole,
+    move_unpacked,
     adopt,
   ]
 
   // However it ends, it moves or removes what it unpacked, which could fill the disk.
-  claim after unpack returned _ { move_if_whole returned _ or io.remove_tree called }
+  claim after unpack returned _ { move_unpacked returned _ or io.remove_tree called }
   claim after unpack failed _ { io.remove_tree called }
 
   claim before io.remove_tree(path, _) { path == paths.staged(data, spool_name) }
@@ -82,7 +87,7 @@ pub fn release(data: Path, spool_name: Str, manifest: Manifest, readers: Readers
   {
     unpack(form, outline, place_in(staged, manifest), readers)
     if readers == :group { share_staged(staged) }
-    move_if_whole(data, staged, manifest, readers)
+    move_unpacked(data, staged, manifest, readers)
   } catch e {
     as_cleanup(() => io.remove_tree(staged)) catch _ {}  // If this fails too, the next try does it.
     fail e
@@ -213,7 +218,9 @@ fn write_file(top: io.Folder, entry: Entry, form: io.File, start: Size, readers:
   file.close()
 }
 
-fn move_if_whole(data: Path, staged: Path, manifest: Manifest, readers: Readers) {
+// A folder's only way into the released folder (see the claims in main.stet). Its spool has passed
+// the check, so a wrong checksum here is the disk's fault. That fails the try, and drops no piece.
+fn move_unpacked(data: Path, staged: Path, manifest: Manifest, readers: Readers) {
   // Nothing here can change the folder between its check and its move.
   claim never uses files except [
     files.read,
