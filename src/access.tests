@@ -61,9 +61,9 @@ test "whoever owns what, letting the group in lets no member change anything mor
 
   Process.own_user = Owner.server.user
   before = what_a_member_may_change()
-  is_open = {
-    open_data("data")
-    open_checksum_folder("data/released/sum", 0)
+  was_let_in = {
+    let_group_into_data("data")
+    let_group_into_checksum_folder("data/released/sum", 0)
     true
   } catch _ {
     false
@@ -71,6 +71,6 @@ test "whoever owns what, letting the group in lets no member change anything mor
 
   for at, may_change in what_a_member_may_change() { expect before[at] or not may_change }
   if setups.all(((owner, bits)) => owner != :member and bits != :writable) {
-    expect is_open and member_may(0o040, 3)
+    expect was_let_in and member_may(0o040, 3)
   }
 }

@@ -24,7 +24,8 @@ pub fn release_file(data: Path, spool_name: Str, manifest: Manifest, readers: Re
 
   // If it's for the group, then the copy and its folder are shared before the move.
   claim before io.rename(_, _, _) {
-    readers == :owner or (access.share_file returned _ and access.open_checksum_folder returned _)
+    readers == :owner
+      or (access.share_file returned _ and access.let_group_into_checksum_folder returned _)
   }
 
   // What's released is a new copy, since a sync of the spool may have failed at some point, and a
@@ -55,7 +56,10 @@ fn move_if_whole(data: Path, staged: Path, manifest: Manifest, readers: Readers)
     io.Folder.sync,
     file_details.set_metadata,
   ]
-  claim never uses access.set_mode except [access.open_released, access.open_checksum_folder]
+  claim never uses access.set_mode except [
+    access.let_group_into_released,
+    access.let_group_into_checksum_folder,
+  ]
   claim checksum_of.calls.size <= 1 and io.rename.calls.size <= 1
 
   // The file that's moved has the sender's checksum, over all of its bytes.
@@ -81,8 +85,8 @@ fn move_if_whole(data: Path, staged: Path, manifest: Manifest, readers: Readers)
   if readers == :group {
     if io.stat_no_follow(place)?.kind == :folder { fail io.error(place, :is_folder) }
     group = access.group_of(staged)
-    access.open_released(data, group)
-    access.open_checksum_folder(folder, group)
+    access.let_group_into_released(data, group)
+    access.let_group_into_checksum_folder(folder, group)
   }
 
   io.rename(staged, place)

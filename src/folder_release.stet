@@ -48,7 +48,8 @@ pub fn release_folder(
     readers == :owner
       or (share_folders returned _
         and share_staged(staged: paths.staged(data, spool_name)) returned _
-        and (from == paths.staged(data, spool_name) or access.open_checksum_folder returned _))
+        and (from == paths.staged(data, spool_name)
+          or access.let_group_into_checksum_folder returned _))
   }
 
   claim unpack.calls.size <= 1 and move_unpacked.calls.size <= 1
@@ -231,11 +232,14 @@ fn move_unpacked(data: Path, staged: Path, manifest: Manifest, readers: Readers)
     file_details.set_metadata,
   ]
 
-  claim before access.open_checksum_folder(path, _) {
+  claim before access.let_group_into_checksum_folder(path, _) {
     path == paths.checksum_folder(data, manifest)
   }
 
-  claim never uses access.set_mode except [access.open_released, access.open_checksum_folder]
+  claim never uses access.set_mode except [
+    access.let_group_into_released,
+    access.let_group_into_checksum_folder,
+  ]
 
   // What's moved has the sender's checksum, and ends up in that checksum's folder.
   claim before io.rename_new(from, to, is_durable) {
@@ -253,10 +257,16 @@ fn move_unpacked(data: Path, staged: Path, manifest: Manifest, readers: Readers)
   // `staged` becomes the checksum's folder, so that a try which ends early leaves no empty one.
   folder = paths.checksum_folder(data, manifest)
   io.make_folders(paths.released_folder(data))
-  if readers == :group { access.open_released(data, access.group_of(staged)) }
+  if readers == :group {
+    access.let_group_into_released(data, access.group_of(staged))
+  }
+
   io.rename_new(staged, folder) catch io.Error { reason: :exists, .. } {
     io.make_folders(folder)  // Whatever made it may have crashed before its name was synced.
-    if readers == :group { access.open_checksum_folder(folder, access.group_of(staged)) }
+    if readers == :group {
+      access.let_group_into_checksum_folder(folder, access.group_of(staged))
+    }
+
     io.rename_new(unpacked, paths.place(data, manifest))
   }
 }

@@ -89,9 +89,9 @@ claim before io.remove_tree(path, _) { paths.staged returned path }
 // A mode is set in just one place, and only with --group-read.
 claim never uses file_details.set_metadata except [access.set_mode]
 claim never uses access.set_mode except [access.add_rights, access.share_file, access.share_folder]
-claim never uses access.set_mode except [access.open_data, release_queue.try_release]
+claim never uses access.set_mode except [access.let_group_into_data, release_queue.try_release]
 
-claim before access.open_data(_) {
+claim before access.let_group_into_data(_) {
   any cli.read<Options>(_, _, _, _, _) returned options { options.group_read }
 }
 
@@ -125,13 +125,13 @@ fn main() {
   readers: Readers = if options.group_read { :group } else { :owner }
   sweep.check_before_first_start(data)
   if readers == :group {
-    access.check_data(data) catch e { fail shut_out("{e}") }
+    access.check_group_of_data(data) catch e { fail shut_out("{e}") }
   }
 
   with saved_state.Store = database.open_in(paths.store_folder(data)) {
     for folder in paths.folders_to_make(data) { io.make_folders(folder) }
     if readers == :group {
-      access.open_data(data) catch e { fail shut_out("{e}") }
+      access.let_group_into_data(data) catch e { fail shut_out("{e}") }
     }
 
     socket = net.listen_udp(options.outside.host, options.outside.port)
