@@ -16,7 +16,7 @@ import ./arrivals { Arrivals }
 import ./spool { Spool, reads_are_from }
 import ./state { database, Progress, Transfer }
 
-const max_waiting_packets = 16_384
+const max_unsaved_packets = 16_384
 const socket_buffer_size = 32 << 20
 
 // Keeps a flood of bad packets from flooding the log too.
@@ -36,15 +36,15 @@ pub fn run(socket: net.Socket, data: Path) {
     Log.line("couldn't enlarge the outside socket's buffer, so more packets may be lost")
   }
 
-  queue.Queue<Packet>.new(max_waiting_packets).with_handle(waiting => {
+  queue.Queue<Packet>.new(max_unsaved_packets).with_handle(unsaved => {
     tasks.cancel_when(
       () => {
         var warnings = Warnings {}
-        while next_packet(socket, edit warnings) is some(packet) and queue.put(waiting, packet) {}
+        while next_packet(socket, edit warnings) is some(packet) and queue.put(unsaved, packet) {}
       },
       () => {
         var drops = Warnings {}, clashes = Warnings {}
-        while queue.pop_many(waiting, max_waiting_packets) is :ok(batch) {
+        while queue.pop_many(unsaved, max_unsaved_packets) is :ok(batch) {
           save_batch(data, batch, edit drops, edit clashes)
         }
       },
@@ -69,7 +69,9 @@ fn next_packet(socket: net.Socket, edit warnings: Warnings) -> Packet? {
 // An id is short, so a sender could find two manifests that share one.
 data IdTaken { holder: Text }
 
-// Packets that can't be saved are as good as lost on the link, and will be on the operator's list.
+// Packets that can't be saved are as good as lost on the link. If their transfer has begun, its
+// list makes up for them. If it couldn't begin, as when there's no room or its id is taken, it has
+// no list, and only the log can tell an operator to send it again.
 fn save_batch(data: Path, batch: [Packet], edit drops: Warnings, edit clashes: Warnings) {
   for manifest, packets in batch.group_by(packet => packet.manifest) {
     tasks.isolated(() => save_packets(data, manifest, packets)) catch e {

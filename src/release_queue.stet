@@ -9,7 +9,9 @@ import server/store
 import ./access { Readers }
 import ./file_release { release_file }
 import ./folder_release { release_folder }
-import ./state { database, Forgetting, Releases, Transfer, Verdict, max_unfinished }
+import ./state { database, Forgetting, Releases, Transfer, Verdict }
+
+const max_earlier_failures = 100  // See `note_earlier_failures`.
 
 // A disk that fails only delays a release.
 const job_options = jobs.Options {
@@ -78,8 +80,10 @@ fn note_failed_try(id: Str) {
   }
 }
 
-// An older build recorded a failed try only in the queue.
+// An older build recorded a failed try only in the queue. Every transfer that was `checking` then
+// counted toward a limit of 100, so its data has no more failed jobs than that. Later ones may be
+// more, but `try_release` notes those itself.
 fn note_earlier_failures() {
-  failed = store.read_state(database.jobs(), all => all.stuck(Releases {}, max_unfinished))
+  failed = store.read_state(database.jobs(), all => all.stuck(Releases {}, max_earlier_failures))
   for job in failed { note_failed_try(job.value) }
 }

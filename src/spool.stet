@@ -1,5 +1,5 @@
-// The file that holds an unfinished transfer. Each piece is where it belongs in the finished file,
-// and all the parity comes after the last piece.
+// The file that holds a transfer's packets while it's `receiving` or `checking`. Each piece is
+// where it belongs in the finished file, and all the parity comes after the last piece.
 import io
 import tasks
 import /share/grid { Part, add_to_parity }

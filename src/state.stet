@@ -6,9 +6,10 @@ import /share/manifest { GridNumber, Manifest }
 import /share/packing { Flaw }
 import ./arrivals { Arrivals }
 
+// These count transfers, in the three kinds that `TransferIndexes` gives.
 pub const max_unfinished = 100
 const max_waiting = 10_000
-const max_released = 10_000
+const max_ended = 10_000
 
 // A transfer is `checking` from when it has every piece until its checksum has been compared.
 // A folder is `refused` if that matched, but its form breaks the rules.
@@ -26,11 +27,11 @@ pub data Transfer {
   has_failed: Bool = false,  // whether a try to release it has failed, since it began `checking`
 }
 
-// Each has a limit of its own.
+// Each has a limit of its own. Their names are part of the saved layout.
 pub data TransferIndexes {
   unfinished: store.Index<Moment>,  // those that may need an operator
   waiting: store.Index<Moment>,     // those that need only their turn to be released
-  released: store.Index<Moment>,    // with the refused ones, which are remembered in the same way
+  released: store.Index<Moment>,    // those that have ended, whether released or refused
 }
 
 pub TransferIndexes is store.Indexes<Text, Transfer> {
@@ -220,11 +221,11 @@ pub fn State.note_failed_try(edit self, edit tx: Tx, id: Str) {
 // One that's too old for a place is kept as an extra, since its late packets may yet come.
 fn State.make_room_to_remember(edit self, began: Moment) {
   newer = @transfers.all_by(it => it.released).from(began).count()
-  @keep_newest_released(if newer < max_released { max_released - 1 } else { max_released })
+  @keep_newest_ended(if newer < max_ended { max_ended - 1 } else { max_ended })
 }
 
-// A released transfer is remembered so that its late packets don't begin it again.
-fn State.keep_newest_released(edit self, count: Size) {
+// A transfer that has ended is remembered so that its late packets don't begin it again.
+fn State.keep_newest_ended(edit self, count: Size) {
   excess = max(@transfers.all_by(it => it.released).count() - count, 0)
   for id in @transfers.all_by(it => it.released).limit(excess).keys() { @transfers.remove(id) }
 }

@@ -15,9 +15,9 @@ test "the oldest released transfers are forgotten, and never an unfinished one" 
     state.transfers.put(id, Transfer { manifest, spool_name: id, began, phase })
   }
 
-  state.keep_newest_released(3)
+  state.keep_newest_ended(3)
   expect state.transfers.size() == 5
-  state.keep_newest_released(2)
+  state.keep_newest_ended(2)
   expect state.transfers.all().keys() == ["a", "b", "d", "e"]
   var tx = saved_state.fake_tx("", Moment.from_seconds(5))
   expect state.forget(edit tx, "d") == :busy
