@@ -153,7 +153,7 @@ type Event = first_packet | last_packet | failed_try | wrong_checksum | release 
 type Slot = Int where 0 <= it < 4
 type Events = List<(Slot, Event)> where it.size <= 40
 
-// The numbers are NOTES.md's, and not the code's.
+// The numbers are README.md's, and not the code's.
 test "whatever has happened, a transfer may begin just if 100 aren't unfinished, nor 10,000 waiting" (
   events: Events,
 ) {
